@@ -1,0 +1,90 @@
+// Which tables to make.
+//
+// The checks assume that a reader can only work from the rows and columns of each table, and from
+// the cells that tables share. So a plan is refused if its tables are related in some further way,
+// since a cell could then pass its check and still be worked out.
+import error
+import graph
+import ./trades { Trade }
+
+// The two columns of the trades that a table is broken down by, as positions in `Plan.columns`.
+pub data Axes { rows: Size, columns: Size }
+
+pub type Plan {
+  // The columns to read from the trades. The first `split_count` of them split the trades into
+  // periods or the like, each of which gets its own copy of every table.
+  pub readonly columns: List<Text>,
+  pub readonly split_count: Size,
+  pub readonly tables: List<Axes>,
+}
+
+// Each of `tables` is written as "ROWS,COLUMNS".
+pub fn Plan.new(tables: [Text], splits: [Text]) -> Plan {
+  var plan = Plan { columns: [], split_count: 0, tables: [] }
+  for name in splits { _ = plan.add_column(name) }
+  plan.split_count = plan.columns.size
+
+  var linked = graph.UnionFind.new()
+  for table in tables {
+    (rows, some(columns)) = table.cut(',')
+      else fail error.other("--table {table} should be two columns, as in product,partner")
+    axes = Axes { rows: plan.add_column(rows), columns: plan.add_column(columns) }
+    if min(axes.rows, axes.columns) < plan.split_count {
+      fail error.other("--table {table} uses a column that --each uses too")
+    }
+
+    if axes.rows == axes.columns { fail error.other("--table {table} uses a column twice") }
+    if not linked.union(axes.rows, axes.columns) {
+      fail error.other(
+        "--table {table} joins columns that other tables already link, which can't be checked"
+      )
+    }
+
+    plan.tables.push(axes)
+  }
+
+  plan
+}
+
+// Returns the column's position, and adds it only if it's new.
+fn Plan.add_column(edit self, name: Str) -> Size {
+  if name is "company" | "value" { fail error.other("tables can't be broken down by {name}") }
+  if @columns.find_where(each => each == name) is some(position) { return position }
+  @columns.push(name)
+  @columns.size - 1
+}
+
+// Says which copy of the tables a trade belongs in.
+pub fn Plan.split_labels(self, trade: Trade) -> [Text] { trade.labels[..@split_count] }
+
+// Fails if one column groups another, as sectors do products, since a reader could then add up
+// cells of one table to get those of another. It's allowed where a table crosses the two, as that
+// table's zeros then show the grouping to the checks.
+pub fn Plan.refuse_nested_columns(self, all_trades: [Trade]) {
+  for fine in @split_count..@columns.size {
+    for coarse in @split_count..@columns.size {
+      is_crossed = @tables.has(Axes { rows: fine, columns: coarse })
+        or @tables.has(Axes { rows: coarse, columns: fine })
+      if fine != coarse and not is_crossed and @is_nested(all_trades, fine, coarse) {
+        fail error.other(
+          "each {@columns[fine]} has just one {@columns[coarse]}, a link that can't be checked"
+        )
+      }
+    }
+  }
+}
+
+// Whether each label in column `fine` always comes with the same label in column `coarse`. A coarse
+// column that doesn't vary only repeats the totals, so it doesn't count.
+fn Plan.is_nested(self, all_trades: [Trade], fine: Size, coarse: Size) -> Bool {
+  var parents = Map<(List<Text>, Text), Text>(), first_parents = Map<List<Text>, Text>()
+  var has_several_parents = false
+  for trade in all_trades {
+    split = copy @split_labels(trade)
+    parent = trade.labels[coarse]
+    if parents.get_or_insert((split, trade.labels[fine]), parent) != parent { return false }
+    if first_parents.get_or_insert(split, parent) != parent { has_several_parents = true }
+  }
+
+  has_several_parents
+}

@@ -1,0 +1,52 @@
+fn refusal(tables: [Text], splits: [Text] = [], text: Str? = none) -> Text {
+  {
+    plan = Plan.new(tables, splits)
+    if text is some(records) {
+      plan.refuse_nested_columns(trades.read(records, plan.columns))
+    }
+  } catch e {
+    return "{e}"
+  }
+
+  "accepted"
+}
+
+test "each column is read once, however many tables use it" {
+  plan = Plan.new(["product,partner", "port,product"], ["year"])
+  expect plan.columns == ["year", "product", "partner", "port"] and plan.split_count == 1
+  expect plan.tables == [Axes { rows: 1, columns: 2 }, Axes { rows: 3, columns: 1 }]
+}
+
+test "a table needs two columns of its own" {
+  expect refusal(["a"]) == "--table a should be two columns, as in product,partner"
+  expect refusal(["a,a"]).ends_with("uses a column twice")
+  expect refusal(["a,b"], ["b"]).ends_with("uses a column that --each uses too")
+  expect refusal(["a,company"]) == "tables can't be broken down by company"
+  expect refusal(["a,b"], ["value"]) == "tables can't be broken down by value"
+}
+
+test "tables may form a chain or a star, but not a ring" {
+  expect refusal(["a,b", "b,c", "c,d", "b,e", "f,g"]) == "accepted"
+  expect refusal(["a,b", "b,c", "c,a"]).contains("other tables already link")
+  expect refusal(["a,b", "b,a"]).contains("other tables already link")
+}
+
+const nested = """
+  company,year,sector,product,partner,value
+  a,2025,food,tea,north,1
+  a,2025,food,tea,south,1
+  a,2025,food,rice,north,1
+  a,2025,metal,tin,north,1
+  a,2026,metal,tea,north,1
+  """
+
+test "a column that groups another is refused, unless a table crosses the two" {
+  expect refusal(["sector,partner", "product,partner"], ["year"], nested)
+    == "each product has just one sector, a link that can't be checked"
+  expect refusal(["sector,product", "product,partner"], ["year"], nested) == "accepted"
+  expect refusal(["sector,partner", "product,partner"], [], nested) == "accepted"
+}
+
+test "a column with one label groups nothing" {
+  expect refusal(["a,b", "a,c"], [], "company,a,b,c,value\nx,1,1,1,5\nx,2,1,1,5") == "accepted"
+}
