@@ -1,0 +1,53 @@
+// Trades and tables that several modules' tests use.
+import ./cells { Policy }
+import ./plans { Plan }
+import ./tables { Group }
+import ./trades { Trade }
+
+pub const policy = Policy { dominance: 70, margin: 15 }
+
+// With so few companies and labels, generated trades often meet in a cell.
+type Choice = u8 where it < 3
+pub data SmallTrade { company: Choice, a: Choice, b: Choice, c: Choice, d: Choice, value: u8 }
+pub type SmallTrades = List<SmallTrade> where it.size > 0
+
+pub table Layout | tables: Str {
+  single         | "a,b"
+  pair           | "a,b c,a"
+  star           | "a,b a,c a,d"
+  chain          | "a,b c,d b,c"
+  apart          | "a,b c,d"
+}
+
+pub fn SmallTrade.label(self, column: Str) -> Text {
+  "{column}{match column { "a" => @a; "b" => @b; "c" => @c; else => @d }}"
+}
+
+pub fn small_group(small_trades: SmallTrades, layout: Layout) -> Group {
+  plan = Plan.new(layout.tables.words().map(word => copy word), [])
+  all_trades = small_trades.map(trade => Trade {
+    company: "{trade.company}",
+    value: trade.value,
+    labels: plan.columns.map(column => trade.label(column)),
+  })
+
+  tables.make_groups(all_trades, plan, policy)[0]
+}
+
+// Makes one table from rows such as "50* 20", where a star marks a figure that's one company's. Any
+// other figure is split between two companies. The cell in row 0 and column 1 is "a=0, b=1".
+pub fn group_of(rows: [Str]) -> Group {
+  var all_trades = List<Trade>()
+  for row, line in rows {
+    for column, word in line.words().list() {
+      value = word.trim_suffix("*").to_int() else panic("not a figure: {word}")
+      shares: List<Int> = if word.ends_with("*") { [value] } else { [value / 2, value - value / 2] }
+      for share in shares {
+        company = "{all_trades.size}"
+        all_trades.push(Trade { company, value: share, labels: ["{row}", "{column}"] })
+      }
+    }
+  }
+
+  tables.make_groups(all_trades, Plan.new(["a,b"], []), policy)[0]
+}
