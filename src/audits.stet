@@ -1,0 +1,146 @@
+// Keeps track of which of a group's cells are hidden and which have passed their check. No other
+// module can change either, so solvers and the choice of cells to hide needn't be trusted.
+import ./questions { Answer, Equation, Question }
+import ./tables { Group, Sum }
+import ./trades { Figure }
+
+// Above any figure plus its margin. It's a constant so that it tells a solver nothing.
+const ceiling = 2 * trades.max_figure
+
+// Whether a reader has no way to tell that `figures` aren't the group's real ones.
+spec fn could_be(group: Group, is_hidden: [Bool], figures: [Int]) -> Bool {
+  figures.size == group.cells.size
+    and is_hidden.size == group.cells.size
+    and every at, figure in figures {
+      figure >= 0 and (is_hidden[at] or figure == group.cells[at].value)
+    }
+    and every sum in group.sums {
+      figures.get(sum.total) is some(total)
+        and total == sum.parts.sum(part => figures.get(part) else 0)
+    }
+}
+
+// Whether the cell could, for all that a reader can tell, be a whole margin lower or higher.
+spec fn is_in_doubt(group: Group, is_hidden: [Bool], at: Int) -> Bool {
+  group.cells.get(at) is some(cell)
+    and cell.margin is some(margin)
+    and any lower: [Int] {
+      could_be(group, is_hidden, lower) and lower[at] <= cell.value - margin
+    }
+    and any higher: [Int] {
+      could_be(group, is_hidden, higher) and higher[at] >= cell.value + margin
+    }
+}
+
+pub type Audit {
+  pub readonly group: Group,
+  pub readonly is_hidden: List<Bool>,
+  pub readonly has_passed: List<Bool>,
+}
+  claim @is_hidden.size == @group.cells.size and @has_passed.size == @group.cells.size
+  claim every at, cell in @group.cells {
+    if cell.is_sensitive() { @is_hidden[at] }
+  }
+  claim every at, passed in @has_passed {
+    if passed { is_in_doubt(@group, @is_hidden, at) }
+  }
+
+// Starts with just the sensitive cells hidden.
+pub fn Audit.new(take group: Group) -> Audit {
+  claim result.group == old group
+  claim every at, cell in result.group.cells { result.is_hidden[at] == cell.is_sensitive() }
+
+  is_hidden = group.cells.map(cell => cell.is_sensitive())
+  has_passed = List.filled(group.cells.size, false)
+  Audit { group, is_hidden, has_passed }
+}
+
+// Hiding a cell only adds to a reader's doubt, so the cells that have passed needn't be asked about
+// again.
+pub fn Audit.hide(edit self, at: Size) {
+  claim @group == old @group and @has_passed == old @has_passed
+  claim every other, was_hidden in old @is_hidden {
+    @is_hidden[other] == (was_hidden or other == at)
+  }
+
+  @is_hidden[at] = true
+}
+
+// What every table that has this cell would show for it.
+pub fn Audit.published(self, at: Size) -> Figure? {
+  if @is_hidden[at] { none } else { @group.cells[at].value }
+}
+
+// The sensitive cells that have yet to pass.
+pub fn Audit.pending(self) -> List<Size> {
+  var pending = List<Size>()
+  for at, cell in @group.cells {
+    if cell.is_sensitive() and not @has_passed[at] { pending.push(at) }
+  }
+
+  pending
+}
+
+// Asks about a hidden cell. The unknowns are the hidden cells in order, and the equations are made
+// only from published figures.
+pub fn Audit.question(self, at: Size) -> Question {
+  var unknowns = List<Size?>(), count = 0
+  for is_hidden in @is_hidden {
+    unknowns.push(if is_hidden { count } else { none })
+    count += Int(is_hidden)
+  }
+
+  equations = @group.sums.filter_map(sum => {
+    plus = sum.parts.filter_map(part => unknowns[part])
+    minus = [sum.total].filter_map(total => unknowns[total])
+    if plus.is_empty() and minus.is_empty() { return none }
+    known_parts = sum.parts.filter_map(part => @published(part)).sum()
+    Equation { plus, minus, equals: (@published(sum.total) else 0) - known_parts }
+  })
+
+  target = unknowns[at] else panic("only a hidden cell is asked about")
+  Question { unknowns: count, equations, target, ceiling }
+}
+
+// Whether both ends of an answer agree with the tables as they would be published now.
+pub fn Audit.accepts(self, answer: Answer) -> Bool {
+  @figures_from(answer.lowest) is not none and @figures_from(answer.highest) is not none
+}
+
+// Passes the cell if the answer shows that its range is wide enough.
+pub fn Audit.record(edit self, at: Size, answer: Answer) {
+  claim @group == old @group and @is_hidden == old @is_hidden
+
+  cell = @group.cells[at]
+  margin = cell.margin else panic("only a sensitive cell is checked")
+  if @figures_from(answer.lowest) is some(lower)
+      and lower[at] <= cell.value - margin
+      and @figures_from(answer.highest) is some(higher)
+      and higher[at] >= cell.value + margin {
+    @has_passed[at] = true
+  }
+}
+
+// Fills in the hidden cells with a solver's values, or returns none if they don't fit.
+fn Audit.figures_from(self, values: [Int]) -> List<Int>? {
+  claim if result is some(figures) { could_be(@group, @is_hidden, figures) }
+
+  var figures = List<Int>(), used = 0
+  for at, cell in @group.cells {
+    if @is_hidden[at] {
+      value = try values.get(used)
+      if value < 0 { return none }
+      figures.push(value)
+      used += 1
+    } else {
+      figures.push(cell.value)
+    }
+  }
+
+  if used == values.size and @group.sums.all(sum => adds_up(sum, figures)) { figures } else { none }
+}
+
+// A solver chooses these numbers, so their sum may not fit in an Int.
+fn adds_up(sum: Sum, figures: [Int]) -> Bool {
+  sum.parts.sum(part => i128(figures[part])) == figures[sum.total]
+}

@@ -1,0 +1,67 @@
+import ./samples
+import ./simplex
+
+// The cells are numbered row by row with the totals, so the four inner ones are 0, 1, 3 and 4.
+fn with_inner_cells_hidden(rows: [Str]) -> Audit {
+  var audit = Audit.new(samples.group_of(rows))
+  for at in [1, 3, 4] { audit.hide(at) }
+  audit
+}
+
+fn passes(take audit: Audit, answer: Answer) -> Bool {
+  audit.record(0, answer)
+  audit.has_passed[0]
+}
+
+fn passes_with_solver(audit: Audit) -> Bool {
+  passes(audit, simplex.solve(audit.question(0)) else panic("the true figures are a solution"))
+}
+
+test "a cell that's hidden alone is given away by its row" {
+  audit = Audit.new(samples.group_of(["100* 60", "60 60"]))
+  expect audit.pending() == [0]
+  expect audit.published(0) is none and audit.published(1) == 60
+  expect not passes_with_solver(audit)
+}
+
+test "a cell passes when its range reaches the margin on both sides" {
+  expect passes_with_solver(with_inner_cells_hidden(["100* 60", "60 15"]))
+  expect not passes_with_solver(with_inner_cells_hidden(["100* 60", "60 14"]))
+  expect passes_with_solver(with_inner_cells_hidden(["100* 15", "60 60"]))
+  expect not passes_with_solver(with_inner_cells_hidden(["100* 14", "60 60"]))
+}
+
+test "a question says only what the published figures do" {
+  question = with_inner_cells_hidden(["100* 60", "60 60"]).question(0)
+  expect question == with_inner_cells_hidden(["101* 59", "59 61"]).question(0)
+  expect question.equations[0] == Equation { plus: [0, 1], minus: [], equals: 160 }
+}
+
+test "a hidden total is an unknown too" {
+  var audit = Audit.new(samples.group_of(["100* 60", "60 60"]))
+  audit.hide(2)
+  expect audit.question(0).equations[0] == Equation { plus: [0], minus: [1], equals: -60 }
+}
+
+test "an answer that doesn't fit the tables passes nothing" {
+  audit = with_inner_cells_hidden(["100* 60", "60 60"])
+  good = Answer { lowest: [40, 120, 120, 0], highest: [160, 0, 0, 120] }
+  expect audit.accepts(good) and passes(audit, good)
+
+  huge = Int.max_value()
+  wrong: List<List<Int>> = [
+    [],
+    [100, 60, 60],
+    [100, 60, 60, 60, 0],
+    [0, 160, 160, -40],  // It adds up, but has a negative figure.
+    [0, 160, 60, 60],    // Only the rows add up.
+    [160, 60, 0, 60],    // Only the columns do.
+    [huge, huge, huge, huge],
+  ]
+
+  for values in wrong {
+    for answer in [Answer { ..good, lowest: values }, Answer { ..good, highest: values }] {
+      expect not audit.accepts(answer) and not passes(audit, answer)
+    }
+  }
+}
