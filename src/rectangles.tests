@@ -1,0 +1,97 @@
+import ./plans { Plan }
+import ./samples { Layout, SmallTrades }
+import ./simplex
+import ./trades
+
+// Checks and hides until every cell has passed, one cell at a time.
+fn protected(group: Group) -> Audit {
+  finder = Finder.new(group)
+  var audit = Audit.new(group)
+  while audit.pending().first() is some(at) {
+    audit.record(
+      at,
+      simplex.solve(audit.question(at)) else panic("the true figures are a solution"),
+    )
+    if audit.has_passed[at] { continue }
+
+    more = finder.cells_to_hide(audit, at)
+    expect not more.is_empty()
+    for cell in more {
+      expect not audit.is_hidden[cell] and group.cells[cell].value > 0
+      audit.hide(cell)
+    }
+  }
+
+  audit
+}
+
+fn drawn(audit: Audit, table: Size = 0) -> List<Text> {
+  audit.group.tables[table].grid.map(row => {
+    row.map(at => if audit.published(at) is some(figure) { "{figure}" } else { "x" }).join(" ")
+  })
+}
+
+test "it hides the smallest rectangle that has enough room" {
+  expect drawn(protected(samples.group_of(["100* 80 20", "20 80 4", "30 80 30"])))
+    == ["x 80 x 200", "20 80 4 104", "x 80 x 140", "150 240 54 444"]
+}
+
+test "it uses cells that are hidden anyway" {
+  expect drawn(protected(samples.group_of(["100* 20 80", "20 20 20", "80 20 100*"])))
+    == ["x 20 x 200", "20 20 20 60", "x 20 x 200", "200 60 200 460"]
+}
+
+test "two small rectangles can add up to the margin" {
+  expect drawn(protected(samples.group_of(["100* 12 12 12 12", "60 60 60 60 60"])))
+    == ["x x x 12 12 148", "x x x 60 60 300", "160 72 72 72 72 448"]
+}
+
+test "it hides totals where the inner cells are empty" {
+  expect drawn(protected(samples.group_of(["100* 0", "0 60"]))) == ["x 0 x", "0 60 60", "x 60 x"]
+}
+
+const linked = """
+  company,product,partner,port,value
+  Acme,tin,north,Quay,100
+  Bolt,tea,north,Quay,50
+  Cole,tea,north,Quay,50
+  Bolt,tea,north,Dock,40
+  Cole,tea,north,Dock,40
+  Bolt,tea,south,Dock,30
+  Cole,tea,south,Dock,30
+  """
+
+test "a hidden total gets a rectangle in each table that shows it" {
+  plan = Plan.new(["product,partner", "product,port"], [])
+  var audit =
+    Audit.new(tables.make_groups(trades.read(linked, plan.columns), plan, samples.policy)[0])
+  tin_to_north = audit.group.tables[0].grid[1][0]
+  for at in Finder.new(audit.group).cells_to_hide(audit, tin_to_north) { audit.hide(at) }
+  expect drawn(audit, 0) == ["x 60 x", "x 0 x", "280 60 340"]
+  expect drawn(audit, 1) == ["140 x x", "0 x x", "140 200 340"]
+}
+
+test "any tables can be protected" (small_trades: SmallTrades, layout: Layout) {
+  _ = protected(samples.small_group(small_trades, layout))
+}
+
+test "with no solver's help, it only stops once a cell is safe" (
+  small_trades: SmallTrades,
+  layout: Layout,
+) {
+  var audit = Audit.new(samples.small_group(small_trades, layout))
+  finder = Finder.new(audit.group)
+  for at in audit.pending() {
+    loop {
+      more = finder.cells_to_hide(audit, at)
+      if more.is_empty() { break }
+      for cell in more { audit.hide(cell) }
+    }
+
+    audit.record(
+      at,
+      simplex.solve(audit.question(at)) else panic("the true figures are a solution"),
+    )
+    expect audit.has_passed[at]
+  }
+}
