@@ -1,0 +1,42 @@
+// Puts a question to a solver, which is another program.
+import cli
+import exec
+import json
+import ./questions { Answer, Question }
+
+// Only stops a solver that prints without end. An answer takes some 40 bytes for each hidden cell.
+const max_answer_bytes = 256 << 20
+
+pub port Solvers {
+  // `solver` counts from 0, in the order that the solvers are to be tried.
+  ask(solver: Size, question: Question) within forever -> answered(Answer) | failed(Text)
+}
+
+// The programs that the operator named. With none, this program's own `solve` command is used.
+pub data Programs { named: List<cli.Setting> }
+
+pub fn Programs.count(self) -> Size { max(@named.size, 1) }
+
+pub Programs is Solvers {
+  fn ask(self, solver: Size, question: Question) -> Solvers.ask {
+    if @named.is_empty() { return run("/proc/self/exe solve", question) }
+    run("{@named[solver].setting()}", question)
+  }
+}
+
+fn run(command: Command, question: Question) -> Solvers.ask {
+  // A solver may be a script around another program, which has to be stopped along with it.
+  options = exec.Start { group: :tree(0s), error: :inherit, input_permit: exec.any_input() }
+  finished = exec.run(
+    command,
+    options,
+    max_output_bytes: max_answer_bytes,
+    input: "{json.encode(question)}\n",
+    stop: exec.StopOptions { grace: 0s },
+  ) catch e {
+    return :failed("couldn't be run to its end ({e})")
+  }
+
+  output = finished.output_if_ok() else return :failed("ended with code {finished.code()}")
+  :answered(json.decode<Answer>(output) catch e { return :failed("printed no answer ({e})") })
+}
