@@ -1,0 +1,122 @@
+// Checks sensitive cells in parallel, and hides more cells until they all pass.
+//
+// A group is checked in rounds, and nothing in it is hidden while a round's questions are out. So
+// the cells that end up hidden don't depend on which solver is quickest. That matters, since two
+// releases that hid different cells could be laid side by side.
+import semaphore
+import tasks
+import ./audits { Audit }
+import ./questions { Answer }
+import ./rectangles { Finder }
+import ./solvers { Solvers }
+import ./tables { Group }
+
+// A permit for each solver that may run at once, in any group.
+shared port Jobs = semaphore.Semaphore
+
+pub data Limits {
+  jobs: Size,
+  solver_count: Size,
+  timeout: Duration,  // for one solver on one question
+  deadline: MonotonicTime,
+}
+
+pub type Outcome = passed(Audit) | withheld(Reason)
+
+pub type Reason =
+  | out_of_time
+  | unanswered(cell: Text, failures: List<Text>)  // with what went wrong for each solver
+  | too_narrow(cell: Text)
+
+pub fn Reason.message(self) -> Text {
+  match self {
+    :out_of_time => "the deadline came before its checks had passed"
+    :unanswered(cell, failures) => "no answer for {cell}: {failures.join("; ")}"
+    :too_narrow(cell) =>
+      "the solver found too narrow a range for {cell}, and hiding more won't help"
+  }
+}
+
+// Calls `finish` for each group as soon as its outcome is known, and returns the results in order.
+// The deadline doesn't cut `finish` short.
+pub fn check_groups<R: Owned, E>(
+  groups: [Group],
+  limits: Limits,
+  finish: concurrent fn(Group, Outcome) -> R fails E,
+) -> List<R> {
+  with Jobs = semaphore.Semaphore.new(limits.jobs) {
+    // If every group started at once, they might all be nearly done at the deadline.
+    tasks.map(groups, max_tasks: limits.jobs, group => finish(group, check_group(group, limits)))
+  }
+}
+
+fn check_group(group: Group, limits: Limits) -> Outcome {
+  time_left = limits.deadline - Clock.monotonic()
+  audit = tasks.limit_waits(time_left, () => protect(group, limits)) catch reason {
+    return :withheld(reason)
+  }
+
+  if Clock.monotonic() < limits.deadline { :passed(audit) } else { :withheld(:out_of_time) }
+}
+
+fn protect(group: Group, limits: Limits) -> Audit {
+  finder = Finder.new(group)
+  var audit = Audit.new(group)
+  loop {
+    asked = audit.pending()
+    answers = tasks.map(asked, max_tasks: limits.jobs, at => get_answer(audit, at, limits))
+    for index, at in asked {
+      give_way()
+      audit.record(at, answers[index])
+    }
+
+    narrow = audit.pending().first() else return audit
+    if not hide_more(edit audit, finder) { fail Reason.too_narrow(group.cells[narrow].name) }
+  }
+}
+
+// Hides a pattern around each cell that hasn't passed, and returns whether anything new was hidden.
+fn hide_more(edit audit: Audit, finder: Finder) -> Bool {
+  var has_hidden = false
+  for at in audit.pending() {
+    give_way()
+    for cell in finder.cells_to_hide(audit, at) {
+      audit.hide(cell)
+      has_hidden = true
+    }
+  }
+
+  has_hidden
+}
+
+// Lets other groups hear from their solvers during a long computation, and notices the deadline.
+fn give_way() {
+  if not tasks.yield_now() { fail Reason.out_of_time }
+}
+
+// Tries each solver in turn, until one gives an answer that fits the tables.
+fn get_answer(audit: Audit, at: Size, limits: Limits) -> Answer {
+  var failures = List<Text>()
+  for solver in 0..limits.solver_count {
+    // The timeout starts once the solver has its permit, so waiting in line doesn't use it up.
+    reply = semaphore.with_permit(Jobs, () => {
+      question = audit.question(at)
+      tasks.within(limits.timeout, () => Solvers.ask(solver, question))
+    }) catch _ {
+      fail Reason.out_of_time
+    }
+
+    if tasks.is_canceled() { fail Reason.out_of_time }
+    failure: Text = match reply {
+      :whole(:answered(answer)) if audit.accepts(answer) => return answer
+      :whole(:answered(_)) => "gave figures that don't fit the tables"
+      :whole(:failed(why)) => why
+      :whole(:malformed) => "broke down"
+      :whole(:timed_out | :canceled) | :cut_short(_) => "timed out"
+    }
+
+    failures.push("solver {solver + 1} {failure}")
+  }
+
+  fail Reason.unanswered(audit.group.cells[at].name, failures)
+}

@@ -1,0 +1,134 @@
+import sim
+import ./questions { Question }
+import ./samples
+import ./simplex
+
+type Manner =
+  | takes(Duration)
+  | hangs_on(unknowns: Int)  // and takes a second over any other question
+  | crashes
+  | lies  // says that the target could be anything
+  | lazy  // gives one true solution for both ends
+
+// Counts the solvers that are running.
+shared port Load = Counter { change, peak }
+type Counter { running: Int = 0, most: Int = 0 }
+
+fn Counter.change(edit self, step: Int) {
+  @running += step
+  @most = max(@most, @running)
+}
+
+fn Counter.peak(self) -> Int { @most }
+
+data FakeSolvers { manners: List<Manner> }
+
+FakeSolvers is Solvers {
+  fn ask(self, solver: Size, question: Question) -> Solvers.ask {
+    var answer = simplex.solve(question) else panic("the true figures are a solution")
+    var time = 1s
+    match @manners[solver] {
+      :takes(duration) => time = duration
+      :hangs_on(unknowns) => if question.unknowns == unknowns { time = 24h }
+      :crashes => return :failed("crashed")
+      :lies => {
+        answer.lowest[question.target] = 0
+        answer.highest[question.target] = question.ceiling
+      }
+      :lazy => answer.highest = answer.lowest
+    }
+
+    Load.change(1)
+    _ = tasks.sleep(time)
+    Load.change(-1)
+    :answered(answer)  // Even if it's late, which has to count for nothing.
+  }
+}
+
+with Load = Counter {}
+
+// Each takes two rounds. The first round has one question for `one`, and three for `three`.
+fn one() -> Group { samples.group_of(["100* 60", "60 60"]) }
+fn three() -> Group { samples.group_of(["100* 60 60", "60 100* 60", "60 60 100*"]) }
+fn harmless() -> Group { samples.group_of(["60 60"]) }
+
+fn summary(outcome: Outcome) -> Text {
+  match outcome {
+    :passed(audit) => audit.is_hidden.map(is_hidden => if is_hidden { "x" } else { "." }).join("")
+    :withheld(reason) => reason.message()
+  }
+}
+
+fn run(groups: [Group], manners: [Manner], jobs: Size = 2, time: Duration = 1h) -> List<Text> {
+  deadline = Clock.monotonic() + time
+  limits = Limits { jobs, solver_count: manners.size, timeout: 10s, deadline }
+  with Solvers = FakeSolvers { manners } {
+    check_groups(groups, limits, (_, outcome) => summary(outcome))
+  }
+}
+
+const one_passed = "xx.xx...."
+const three_passed = "xxx.xx..x.x....."
+const late = "the deadline came before its checks had passed"
+
+test "cells are hidden until every check passes" {
+  expect run([one(), three(), harmless()], [:takes(1s)]) == [one_passed, three_passed, "......"]
+}
+
+test "groups share the jobs, and use all of them" {
+  jobs = each(1, 2, 5)
+  expect run([three(), three(), three()], [:takes(9s)], jobs).all(text => text == three_passed)
+  expect Load.peak() == jobs
+}
+
+test "one group's cells are checked at the same time" {
+  expect run([three()], [:takes(1s)], jobs: 3, time: 2.5s) == [three_passed]
+  expect run([three()], [:takes(1s)], jobs: 1, time: 2.5s) == [late]
+}
+
+test "a timeout is never a pass, even if the right answer follows" {
+  expect run([one()], [:takes(11s)]) == ["no answer for a=0, b=0: solver 1 timed out"]
+  expect run([one()], [:hangs_on(4)]) == ["no answer for a=0, b=0: solver 1 timed out"]
+}
+
+test "the next solver is asked when one is no use" {
+  first: Manner = each(:takes(1h), :crashes)
+  expect run([three()], [first, :takes(1s)]) == [three_passed]
+}
+
+test "a solver can't pass a cell by lying" {
+  expect run([one()], [:lies, :takes(1s)]) == [one_passed]
+  expect run([one()], [:crashes, :lies])
+    == ["no answer for a=0, b=0: solver 1 crashed; solver 2 gave figures that don't fit the tables"]
+}
+
+test "a solver that never finds a range doesn't keep the checks going" {
+  expect run([one()], [:lazy])
+    == ["the solver found too narrow a range for a=0, b=0, and hiding more won't help"]
+}
+
+test "the deadline stops a stuck group, and not the others" {
+  start = Clock.monotonic()
+  expect run([one(), three()], [:hangs_on(1)], time: 8s) == [late, three_passed]
+  expect 8s <= Clock.monotonic() - start < 8.5s
+}
+
+test "nothing passes after the deadline" {
+  expect run([one(), harmless()], [:takes(5s)], jobs: 1, time: 7s) == [late, late]
+  expect run([harmless()], [:takes(1s)], time: 0s) == [late]
+}
+
+test "whatever goes wrong, a group passes with the same cells hidden or is withheld" {
+  results = simulate(() => run([one(), three()], [:takes(1s), :takes(2s)], jobs: 3, time: 30s))
+  for index, expected in [one_passed, three_passed] {
+    result = results[index]
+    expect result == expected or result == late or result.starts_with("no answer for")
+  }
+
+  expect Load.peak() <= 3
+}
+
+test "the order in which solvers answer changes nothing" {
+  expect simulate(only: [], () => run([three(), one()], [:takes(1s)], jobs: 3))
+    == [three_passed, one_passed]
+}
