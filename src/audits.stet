@@ -45,6 +45,14 @@ pub type Audit {
     if passed { is_in_doubt(@group, @is_hidden, at) }
   }
 
+// An audit that's finished. Tables can only be released from one of these.
+pub type Cleared { pub readonly audit: Audit }
+  claim every at, cell in @audit.group.cells {
+    if cell.is_sensitive() {
+      @audit.is_hidden[at] and is_in_doubt(@audit.group, @audit.is_hidden, at)
+    }
+  }
+
 // Starts with just the sensitive cells hidden.
 pub fn Audit.new(take group: Group) -> Audit {
   claim result.group == old group
@@ -79,6 +87,16 @@ pub fn Audit.pending(self) -> List<Size> {
   }
 
   pending
+}
+
+pub fn Audit.cleared(self) -> Cleared? {
+  claim (result is not none) == every at, cell in @group.cells {
+    if cell.is_sensitive() { @has_passed[at] }
+  }
+
+  claim if result is some(cleared) { cleared.audit == self }
+
+  if @pending().is_empty() { Cleared { audit: self } } else { none }
 }
 
 // Asks about a hidden cell. The unknowns are the hidden cells in order, and the equations are made

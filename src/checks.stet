@@ -5,7 +5,7 @@
 // releases that hid different cells could be laid side by side.
 import semaphore
 import tasks
-import ./audits { Audit }
+import ./audits { Audit, Cleared }
 import ./questions { Answer }
 import ./rectangles { Finder }
 import ./solvers { Solvers }
@@ -21,7 +21,7 @@ pub data Limits {
   deadline: MonotonicTime,
 }
 
-pub type Outcome = passed(Audit) | withheld(Reason)
+pub type Outcome = passed(Cleared) | withheld(Reason)
 
 pub type Reason =
   | out_of_time
@@ -52,14 +52,14 @@ pub fn check_groups<R: Owned, E>(
 
 fn check_group(group: Group, limits: Limits) -> Outcome {
   time_left = limits.deadline - Clock.monotonic()
-  audit = tasks.limit_waits(time_left, () => protect(group, limits)) catch reason {
+  cleared = tasks.limit_waits(time_left, () => protect(group, limits)) catch reason {
     return :withheld(reason)
   }
 
-  if Clock.monotonic() < limits.deadline { :passed(audit) } else { :withheld(:out_of_time) }
+  if Clock.monotonic() < limits.deadline { :passed(cleared) } else { :withheld(:out_of_time) }
 }
 
-fn protect(group: Group, limits: Limits) -> Audit {
+fn protect(group: Group, limits: Limits) -> Cleared {
   finder = Finder.new(group)
   var audit = Audit.new(group)
   loop {
@@ -70,8 +70,10 @@ fn protect(group: Group, limits: Limits) -> Audit {
       audit.record(at, answers[index])
     }
 
-    narrow = audit.pending().first() else return audit
-    if not hide_more(edit audit, finder) { fail Reason.too_narrow(group.cells[narrow].name) }
+    if audit.cleared() is some(cleared) { return cleared }
+    if not hide_more(edit audit, finder) {
+      fail Reason.too_narrow(group.cells[audit.pending()[0]].name)
+    }
   }
 }
 

@@ -54,7 +54,8 @@ fn harmless() -> Group { samples.group_of(["60 60"]) }
 
 fn summary(outcome: Outcome) -> Text {
   match outcome {
-    :passed(audit) => audit.is_hidden.map(is_hidden => if is_hidden { "x" } else { "." }).join("")
+    :passed(cleared) =>
+      cleared.audit.is_hidden.map(hidden => if hidden { "x" } else { "." }).join("")
     :withheld(reason) => reason.message()
   }
 }
