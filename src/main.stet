@@ -4,14 +4,104 @@ import error
 import io
 import json
 import system
+import ./cells { Percent, Policy }
+import ./checks { Outcome }
+import ./plans { Plan }
 import ./questions { Question }
+import ./releases
+import ./reports { Entry }
 import ./simplex
+import ./solvers { Programs, Solvers }
+import ./tables { Group }
+import ./trades
 
 // Prepares trade tables for release, hiding every figure that would give a company away.
 type Command =
-  | solve  // be a solver: read one question from standard input, and print the answer
+  // make tables from a CSV of trades, and save those that pass
+  | release(trades: cli.File, Release)
+  | solve  // be a solver: read a question, and print the answer
+
+data Release {
+  tables: TableNames,          // a table to make, such as product,partner. Repeat it for more
+  splits: List<Text>,          // make separate tables for each label in this column
+  out: cli.File,               // a new or empty folder for the tables
+  dominance: Percent = 70,     // the share at which one company dominates a figure
+  margin: Percent = 15,        // how far each way such a figure has to stay in doubt
+  solvers: List<cli.Setting>,  // a solver to use. Repeat it for spares, which are tried in order
+  jobs: Jobs = 4,              // how many solvers may run at once
+  timeout: Duration = 30s,     // how long a solver gets for one question
+  deadline: Duration = 10m,    // how long after the start to give up on tables that haven't passed
+}
+
+type TableNames = List<Text> where it.size > 0
+type Jobs = Size where it >= 1
 
 Command is cli.Cli
+
+Release is cli.Cli {
+  tables as "--table ROWS,COLUMNS"
+  splits as "--each COLUMN"
+  out as "--out FOLDER"
+  dominance as "--dominance PERCENT"
+  margin as "--margin PERCENT"
+  solvers as "--solver PROGRAM"
+  jobs as "-j --jobs"
+}
+
+fn release(trades_file: Path, options: Release) -> u8 {
+  deadline = Clock.monotonic() + options.deadline
+  groups = read_groups(trades_file, options)
+  folder = options.out.path()
+  _lock = releases.reserve_folder(folder)
+
+  programs = Programs { named: options.solvers }
+  limits = checks.Limits {
+    jobs: options.jobs,
+    solver_count: programs.count(),
+    timeout: options.timeout,
+    deadline,
+  }
+
+  entries = with Solvers = programs {
+    checks
+      .check_groups(groups, limits, (group, outcome) => publish(folder, group, outcome))
+      .flat_map(group_entries => group_entries)
+  }
+
+  io.write_stdout(reports.to_text(entries)) catch e {
+    return io.report(3, "hide-cells: the report was lost: {e}")
+  }
+
+  reports.exit_code(entries)
+}
+
+fn read_groups(trades_file: Path, options: Release) -> List<Group> {
+  plan = Plan.new(options.tables, options.splits)
+  all_trades = trades.read(io.read_text(trades_file), plan.columns)
+  plan.refuse_nested_columns(all_trades)
+  tables.make_groups(all_trades, plan, Policy {
+    dominance: options.dominance,
+    margin: options.margin,
+  })
+}
+
+// A table that can't be saved doesn't stop the others, since a reader of fewer tables knows less.
+fn publish(folder: Path, group: Group, outcome: Outcome) -> List<Entry> {
+  List.filled_by(group.tables.size, index => {
+    table = group.tables[index]
+    file_name = releases.file_name(table)
+    match outcome {
+      :withheld(reason) => Entry { status: :withheld, file_name, detail: reason.message() }
+      :passed(cleared) => {
+        releases.save(folder, cleared, index) catch e {
+          return Entry { status: :unsaved, file_name, detail: "{e.reason}" }
+        }
+
+        Entry { status: :released, file_name, detail: reports.hidden_counts(cleared.audit, table) }
+      }
+    }
+  })
+}
 
 fn solve() -> u8 {
   question = json.decode<Question>(io.read_stdin())
@@ -24,6 +114,7 @@ fn main() -> u8 {
   command = cli.read<Command>("hide-cells") catch e { return cli.report(e) }
   {
     match command {
+      :release(trades_file, options) => release(trades_file.path(), options)
       :solve => solve()
     }
   } catch e {

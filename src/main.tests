@@ -1,10 +1,170 @@
 // These tests run the real main on a simulated machine.
-import server/scenarios { CommandResult, run_command }
+import tasks
+import server/scenarios { CommandResult, read_file, run_command, write_file }
 
-fn with_tool(scene: fn()) { scenarios.run(main, autostart: false, scene) }
+// In 2025 nothing is sensitive. In 2026 all the tin is Acme's.
+const records = """
+  company,year,product,partner,port,value
+  Acme,2025,tea,north,Quay,30
+  Bolt,2025,tea,north,Quay,20
+  Acme,2026,tin,north,Quay,100
+  Bolt,2026,tea,north,Quay,50
+  Cole,2026,tea,north,Quay,50
+  Bolt,2026,tea,north,Dock,40
+  Cole,2026,tea,north,Dock,40
+  Bolt,2026,tea,south,Dock,30
+  Cole,2026,tea,south,Dock,30
+  """
+
+const release_all =
+  "release trades.csv --each year --table product,partner --table product,port --out out"
+
+const expected_files: List<(Text, Text)> = [
+  ("2025+product+partner.csv", "product / partner,north,Total\ntea,50,50\nTotal,50,50\n"),
+  ("2025+product+port.csv", "product / port,Quay,Total\ntea,50,50\nTotal,50,50\n"),
+  (
+    "2026+product+partner.csv",
+    "product / partner,north,south,Total\ntea,x,60,x\ntin,x,0,x\nTotal,280,60,340\n",
+  ),
+  (
+    "2026+product+port.csv",
+    "product / port,Dock,Quay,Total\ntea,140,x,x\ntin,0,x,x\nTotal,140,200,340\n",
+  ),
+]
+
+const report_for_2025 = """
+  released 2025+product+partner.csv: 4 cells, 0 sensitive, 0 more hidden
+  released 2025+product+port.csv: 4 cells, 0 sensitive, 0 more hidden
+
+  """
+
+// The programs that the command may start. Any but these two is the command itself.
+fn other_program(name: Str) -> u8 {
+  if name.ends_with("broken") { return 7 }
+  if name.ends_with("stuck") {
+    _ = tasks.sleep(24h)
+    return 0
+  }
+
+  main()
+}
+
+fn with_tool(scene: fn()) {
+  files: [(Str, [u8])] = [("trades.csv", records)]
+  scenarios.run(main, autostart: false, files: files, other_programs: other_program, scene)
+}
+
+// Says which of the expected files are there, and checks that each of those is whole and right.
+fn saved_tables() -> List<Bool> {
+  expected_files.map(((name, expected)) => {
+    text = read_file("out/{name}") else return false
+    expect text == expected
+    true
+  })
+}
+
+fn only_2025(reason: Str) -> CommandResult {
+  withheld = ["partner", "port"].map(name => "withheld 2026+product+{name}.csv: {reason}\n")
+  CommandResult { exit_code: 1, stdout: report_for_2025 + withheld.join("") }
+}
 
 fn refusal(message: Str) -> CommandResult {
   CommandResult { exit_code: 2, stderr: "hide-cells: {message}\n" }
+}
+
+test "a total that's hidden in one table is hidden and protected in the other" with scenarios {
+  with_tool(() => {
+    expect run_command(release_all) == CommandResult {
+      stdout: report_for_2025
+        + "released 2026+product+partner.csv: 9 cells, 2 sensitive, 2 more hidden\n"
+        + "released 2026+product+port.csv: 9 cells, 2 sensitive, 2 more hidden\n",
+    }
+
+    expect saved_tables() == [true, true, true, true]
+  })
+}
+
+test "tables are withheld if every solver times out or fails" with scenarios {
+  with_tool(() => {
+    expect run_command("{release_all} -j 1 --solver /bin/stuck --solver /bin/broken") == only_2025(
+      "no answer for product=tin, partner=north: solver 1 timed out; solver 2 ended with code 7"
+    )
+
+    expect saved_tables() == [true, true, false, false]
+  })
+}
+
+test "the tables that passed are released at the deadline" with scenarios {
+  with_tool(() => {
+    start = Clock.monotonic()
+    expect run_command("{release_all} --solver /bin/stuck --deadline 20s")
+      == only_2025("the deadline came before its checks had passed")
+    expect 20s <= Clock.monotonic() - start < 21s
+    expect saved_tables() == [true, true, false, false]
+  })
+}
+
+test "the policy's options are used" with scenarios {
+  with_tool(() => {
+    expect run_command("{release_all}1 --dominance 60").stdout
+      .starts_with("released 2025+product+partner.csv: 4 cells, 4 sensitive")
+    write_file(
+      "trades.csv",
+      "company,a,b,value\n"
+        + "A,1,1,100\n"
+        + ["1,2", "2,1", "2,2"].map(cell => "B,{cell},25\nC,{cell},25\n").join(""),
+    )
+    expect run_command("release trades.csv --table a,b --out 50 --margin 50").stdout
+      == "released a+b.csv: 9 cells, 1 sensitive, 3 more hidden\n"
+    expect run_command("release trades.csv --table a,b --out 51 --margin 51").exit_code == 0
+    expect read_file("51/a+b.csv") != read_file("50/a+b.csv")
+  })
+}
+
+test "a mistake in the command or the trades releases nothing" with scenarios {
+  with_tool(() => {
+    expect run_command("release none.csv --table a,b --out out")
+      == refusal(`"none.csv": no such file or folder`)
+    expect run_command("{release_all} --table port,year")
+      == refusal(`--table "port,year" uses a column that --each uses too`)
+    expect run_command("{release_all} --jobs 0").exit_code == 2
+    expect run_command("{release_all} --margin 0").exit_code == 2
+    expect run_command("release trades.csv --out out").exit_code == 2
+
+    write_file("trades.csv", "{records}\nAcme,2027,tea,north,Quay,-1")
+    expect run_command(release_all)
+      == refusal("line 11: the value isn't a whole number from 0 to 10^15")
+    expect saved_tables() == [false, false, false, false]
+  })
+}
+
+test "a table that can't be saved is reported, and doesn't stop the others" with scenarios {
+  with_tool(() => {
+    write_file("trades.csv", "{records}\nAcme,{"1".repeat(300)},tea,north,Quay,0")
+    result = run_command(release_all)
+    expect result.exit_code == 3 and result.stdout.starts_with("unsaved 111")
+    expect saved_tables() == [true, true, true, true]
+  })
+}
+
+test "of two runs with one folder, only one releases anything" with scenarios {
+  with_tool(() => {
+    codes = simulate(only: [], () => tasks.map_index(2, _ => run_command(release_all).exit_code))
+    expect codes.sorted() == [0, 2]
+    expect saved_tables() == [true, true, true, true]
+    expect run_command(release_all) == refusal("the folder for --out isn't empty")
+  })
+}
+
+test "whatever fails, each table is right or missing, and the report is true" with scenarios {
+  with_tool(() => {
+    result = simulate(() => run_command(release_all))
+    for index, is_saved in saved_tables() {
+      name = expected_files[index].0
+      if result.exit_code == 0 or result.stdout.contains("released {name}") { expect is_saved }
+      if result.stdout.contains("withheld {name}") { expect not is_saved }
+    }
+  })
 }
 
 const question =
