@@ -6,6 +6,7 @@ import json
 import system
 import ./cells { Percent, Policy }
 import ./checks { Outcome }
+import ./inventions
 import ./plans { Plan }
 import ./questions { Question }
 import ./releases
@@ -19,7 +20,8 @@ import ./trades
 type Command =
   // make tables from a CSV of trades, and save those that pass
   | release(trades: cli.File, Release)
-  | solve  // be a solver: read a question, and print the answer
+  | invent(inventions.Options)  // print a CSV of invented trades
+  | solve                       // be a solver: read a question, and print the answer
 
 data Release {
   tables: TableNames,          // a table to make, such as product,partner. Repeat it for more
@@ -34,7 +36,7 @@ data Release {
 }
 
 type TableNames = List<Text> where it.size > 0
-type Jobs = Size where it >= 1
+type Jobs = u32 where it >= 1
 
 Command is cli.Cli
 
@@ -103,6 +105,11 @@ fn publish(folder: Path, group: Group, outcome: Outcome) -> List<Entry> {
   })
 }
 
+fn invent(options: inventions.Options) -> u8 {
+  io.with_stdout(add => inventions.write(options, add))
+  0
+}
+
 fn solve() -> u8 {
   question = json.decode<Question>(io.read_stdin())
   answer = simplex.solve(question) else fail error.other("the equations have no solution")
@@ -115,6 +122,7 @@ fn main() -> u8 {
   {
     match command {
       :release(trades_file, options) => release(trades_file.path(), options)
+      :invent(options) => invent(options)
       :solve => solve()
     }
   } catch e {
