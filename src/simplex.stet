@@ -90,27 +90,41 @@ fn Tableau.aim_at(edit self, goal: Size) {
   @costs.coefficients[goal] = 1
 }
 
-// Pivots until no variable is negative, or returns false if that can't be done. Both choices go to
-// the lowest variable that qualifies. That's Bland's rule, which keeps it from cycling.
+// Pivots until no variable is negative, or returns false if that can't be done.
 fn Tableau.make_feasible(edit self) -> Bool {
-  while @lowest_negative_row() is some(at) {
+  var pivot_count = 0
+  while @negative_row(might_be_cycling: pivot_count > 20 * @rows.size) is some(at) {
     @pivot(at, @cheapest_to_enter(@rows[at]) else return false)
+    pivot_count += 1
   }
 
   true
 }
 
-fn Tableau.lowest_negative_row(self) -> Size? {
-  var lowest: Size? = none
+// Taking the most negative row needs far fewer pivots, but can go round in circles. Taking the one
+// with the lowest basic variable can't, which is Bland's rule.
+fn Tableau.negative_row(self, might_be_cycling: Bool) -> Size? {
+  var chosen: Size? = none
   for at, row in @rows {
-    if row.constant >= 0 or (lowest is some(other) and @basics[other] < @basics[at]) { continue }
-    lowest = at
+    if row.constant >= 0 { continue }
+    is_better = if chosen is some(other) {
+      if might_be_cycling {
+        @basics[at] < @basics[other]
+      } else {
+        row.constant < @rows[other].constant
+      }
+    } else {
+      true
+    }
+
+    if is_better { chosen = at }
   }
 
-  lowest
+  chosen
 }
 
 // Of the variables that could raise this row's basic one, returns that which costs least per unit.
+// A tie goes to the lowest, as Bland's rule requires.
 fn Tableau.cheapest_to_enter(self, row: Row) -> Size? {
   costs = @costs.coefficients
   var cheapest: Size? = none

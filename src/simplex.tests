@@ -66,3 +66,10 @@ test "matches a search of every point" (
     expect answer.lowest[target] <= point[target] <= answer.highest[target]
   }
 }
+
+test "it changes to Bland's rule when it might be cycling" {
+  rows = [-1, -9, 4].map(constant => Row { ..Row.zeros(3), constant })
+  tableau = Tableau { rows, basics: [1, 2, 0], costs: Row.zeros(3) }
+  expect tableau.negative_row(might_be_cycling: false) == 1
+  expect tableau.negative_row(might_be_cycling: true) == 0
+}
