@@ -11,6 +11,9 @@ import ./rectangles { Finder }
 import ./solvers { Solvers }
 import ./tables { Group }
 
+// How many answers a group keeps at a time, for each job.
+const answers_per_job = 32
+
 // A permit for each solver that may run at once, in any group.
 shared port Jobs = semaphore.Semaphore
 
@@ -63,16 +66,23 @@ fn protect(group: Group, limits: Limits) -> Cleared {
   finder = Finder.new(group)
   var audit = Audit.new(group)
   loop {
-    asked = audit.pending()
-    answers = tasks.map(asked, max_tasks: limits.jobs, at => get_answer(audit, at, limits))
-    for index, at in asked {
-      give_way()
-      audit.record(at, answers[index])
-    }
-
+    check_pending(edit audit, limits)
     if audit.cleared() is some(cleared) { return cleared }
     if not hide_more(edit audit, finder) {
       fail Reason.too_narrow(group.cells[audit.pending()[0]].name)
+    }
+  }
+}
+
+// Each answer has two values for every hidden cell, so keeping a whole round's could take
+// gigabytes.
+fn check_pending(edit audit: Audit, limits: Limits) {
+  pending = audit.pending()
+  for batch in pending.chunks(limits.jobs * answers_per_job) {
+    answers = tasks.map(batch, max_tasks: limits.jobs, at => get_answer(audit, at, limits))
+    for index, at in batch {
+      give_way()
+      audit.record(at, answers[index])
     }
   }
 }

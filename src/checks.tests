@@ -133,3 +133,9 @@ test "the order in which solvers answer changes nothing" {
   expect simulate(only: [], () => run([three(), one()], [:takes(1s)], jobs: 3))
     == [three_passed, one_passed]
 }
+
+test "a round may have more questions than one batch holds" {
+  row = "100* ".repeat(answers_per_job)
+  expect run([samples.group_of([row, row])], [:takes(1s)], jobs: 1)
+    == ["{"x".repeat(answers_per_job)}.".repeat(2) + ".".repeat(answers_per_job + 1)]
+}
