@@ -22,5 +22,42 @@ echo '{"unknowns":1,"equations":[],"target":0,"ceiling":9}' > question
 expect_exit 0 "$PROGRAM" solve < question
 expect_text out '{"lowest":[0],"highest":[9]}'
 
+"$PROGRAM" invent > trades.csv
+release() {
+  "$PROGRAM" release trades.csv --each year --table product,partner --table product,port "$@"
+}
+
+# The tables are the same, however many jobs there are.
+expect_exit 0 release --out one --jobs 1
+expect_exit 0 release --out many --jobs 16
+diff -r one many
+[ "$(ls one | wc -l)" = 6 ]
+
+expect_exit 2 release --out one
+expect_text err "isn't empty"
+
+# Spare solvers take over from one that's missing, one that lies and one that fails.
+printf '#!/bin/sh\necho %s\n' "'"'{"lowest":[0],"highest":[999999]}'"'" > liar
+printf '#!/bin/sh\nexec "%s" solve\n' "$PROGRAM" > honest
+chmod +x liar honest
+expect_exit 0 release --out spare --solver ./missing --solver ./liar --solver false --solver ./honest
+diff -r one spare
+
+# This solver ignores SIGTERM, and leaves the waiting to a child of its own.
+printf '#!/bin/sh\ntrap "" TERM\nsleep 100 &\necho $! >> children\nwait\n' > stuck
+chmod +x stuck
+expect_exit 1 release --out timeout --solver ./stuck --timeout 500ms
+expect_text out 'solver 1 timed out'
+expect_exit 1 release --out deadline --solver ./stuck --deadline 1s
+expect_text out 'the deadline came'
+[ -z "$(ls -A timeout)$(ls -A deadline)" ]
+[ -s children ]
+for child in $(cat children); do
+  if kill -0 "$child" 2> /dev/null; then
+    echo "a solver's child was left running"
+    exit 1
+  fi
+done
+
 expect_exit 0 "$PROGRAM" --help
 expect_text out usage

@@ -1,0 +1,134 @@
+#!/usr/bin/env python3
+"""Plays a reader who tries to work out the sensitive figures from the released files.
+
+It shares no code or method with the program. Two tables that share their product totals form a
+network, in which trade flows from partners through products to ports, so a maximum flow says how
+far a hidden figure can move.
+
+Usage: snoop.py [TRADES PRODUCTS PARTNERS]
+"""
+import csv
+import math
+import os
+import subprocess
+import sys
+from collections import Counter, defaultdict, deque
+
+PROGRAM = os.environ["PROGRAM"]
+
+
+def edge_for(product, column, label):
+    """Returns the network's edge for a cell. A cell that both tables show has just one."""
+    if label == "Total":
+        return ("end", "start") if product == "Total" else (f"to {product}", f"from {product}")
+    if column == "partner":
+        return ("start", label) if product == "Total" else (label, f"to {product}")
+    return (label, "end") if product == "Total" else (f"from {product}", label)
+
+
+def true_shares(trades):
+    shares = defaultdict(Counter)
+    for trade in trades:
+        edges = {
+            edge_for(product, column, label)
+            for column in ("partner", "port")
+            for product in (trade["product"], "Total")
+            for label in (trade[column], "Total")
+        }
+        for edge in edges:
+            shares[edge][trade["company"]] += int(trade["value"])
+    return shares
+
+
+def released_entries(folder, year):
+    entries = {}
+    for column in ("partner", "port"):
+        with open(f"{folder}/{year}+product+{column}.csv") as file:
+            header, *rows = csv.reader(file)
+        for product, *row in rows:
+            for label, entry in zip(header[1:], row, strict=True):
+                edge = edge_for(product, column, label)
+                assert entries.setdefault(edge, entry) == entry, f"the tables differ on {edge}"
+    return entries
+
+
+def can_move(hidden, cell, source, sink, amount):
+    """Whether `amount` can flow from source to sink through the other hidden cells."""
+    room = defaultdict(Counter)
+    for (tail, head), value in hidden.items():
+        if (tail, head) != cell:
+            room[tail][head], room[head][tail] = math.inf, value
+    while amount > 0:
+        came_from, waiting = {source: None}, deque([source])
+        while waiting and sink not in came_from:
+            node = waiting.popleft()
+            for neighbor, left in room[node].items():
+                if left > 0 and neighbor not in came_from:
+                    came_from[neighbor] = node
+                    waiting.append(neighbor)
+        if sink not in came_from:
+            return False
+        path, node = [], sink
+        while node != source:
+            path.append((came_from[node], node))
+            node = came_from[node]
+        step = min(amount, *(room[tail][head] for tail, head in path))
+        for tail, head in path:
+            room[tail][head] -= step
+            room[head][tail] += step
+        amount -= step
+    return True
+
+
+def check_year(trades, entries, margin_percent):
+    shares = true_shares(trades)
+    assert shares.keys() <= entries.keys(), "a cell is missing"
+    values = {edge: sum(shares[edge].values()) for edge in entries}
+    for edge, entry in entries.items():
+        assert entry in ("x", str(values[edge])), f"{edge} isn't exact"
+
+    hidden = {edge: values[edge] for edge, entry in entries.items() if entry == "x"}
+    sensitive = [
+        edge for edge, value in values.items()
+        if value > 0 and max(shares[edge].values()) * 100 >= 70 * value
+    ]
+    for edge in sensitive:
+        assert edge in hidden, f"{edge} is published"
+        margin = -(-values[edge] * margin_percent // 100)
+        tail, head = edge
+        assert can_move(hidden, edge, head, tail, margin), f"{edge} can't be much higher"
+        assert can_move(hidden, edge, tail, head, margin), f"{edge} can't be much lower"
+    return len(sensitive)
+
+
+def check_release(seed, trade_count, products, partners, margin_percent):
+    text = subprocess.check_output(
+        [PROGRAM, "invent", f"--seed={seed}", f"--trades={trade_count}"]
+        + [f"--products={products}", f"--partners={partners}"],
+        text=True,
+    )
+    with open("trades.csv", "w") as file:
+        file.write(text)
+    folder = f"out{seed}"
+    subprocess.run(
+        [PROGRAM, "release", "trades.csv", "--each=year", "--table=product,partner"]
+        + ["--table=product,port", f"--margin={margin_percent}", f"--out={folder}"],
+        check=True,
+    )
+
+    by_year = defaultdict(list)
+    for trade in csv.DictReader(text.splitlines()):
+        by_year[trade["year"]].append(trade)
+    checked = sum(
+        check_year(trades, released_entries(folder, year), margin_percent)
+        for year, trades in by_year.items()
+    )
+    assert checked > 0, "nothing was sensitive"
+
+
+if len(sys.argv) > 1:
+    check_release(1, *sys.argv[1:], 15)
+else:
+    for seed in range(24):
+        check_release(seed, (30, 300, 3000, 10000)[seed % 4], 10, 8, (15, 50, 100)[seed % 3])
+    check_release(24, 100_000, 100, 50, 15)
