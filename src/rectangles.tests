@@ -25,6 +25,19 @@ fn protected(group: Group) -> Audit {
   audit
 }
 
+// Hides all that's ever proposed for one cell, and only then checks it.
+fn is_safe_unaided(edit audit: Audit, at: Size) -> Bool {
+  finder = Finder.new(audit.group)
+  loop {
+    more = finder.cells_to_hide(audit, at)
+    if more.is_empty() { break }
+    for cell in more { audit.hide(cell) }
+  }
+
+  audit.record(at, simplex.solve(audit.question(at)) else panic("the true figures are a solution"))
+  audit.has_passed[at]
+}
+
 fn drawn(audit: Audit, table: Size = 0) -> List<Text> {
   audit.group.tables[table].grid.map(row => {
     row.map(at => if audit.published(at) is some(figure) { "{figure}" } else { "x" }).join(" ")
@@ -71,6 +84,22 @@ test "a hidden total gets a rectangle in each table that shows it" {
   expect drawn(audit, 1) == ["140 x x", "0 x x", "140 200 340"]
 }
 
+// Acme's one cell in the first table is spread thinly over the second, and more thinly still over
+// the third, so that the patterns around it add up to less than its margin.
+test "it looks further when the patterns around a cell are used up" {
+  var records = "company,a,b,c,d,value\n"
+  for c in 0..30 {
+    for d in 0..40 {
+      for trader in ["Acme,0,0", "Bolt,1,1", "Cole,1,1"] { records.add("{trader},{c},{d},1\n") }
+    }
+  }
+
+  plan = Plan.new(["a,b", "b,c", "c,d"], [])
+  group = tables.make_groups(trades.read(records, plan.columns), plan, samples.policy)[0]
+  var audit = Audit.new(group)
+  expect is_safe_unaided(edit audit, 0)
+}
+
 test "any tables can be protected" (small_trades: SmallTrades, layout: Layout) {
   _ = protected(samples.small_group(small_trades, layout))
 }
@@ -80,18 +109,5 @@ test "with no solver's help, it only stops once a cell is safe" (
   layout: Layout,
 ) {
   var audit = Audit.new(samples.small_group(small_trades, layout))
-  finder = Finder.new(audit.group)
-  for at in audit.pending() {
-    loop {
-      more = finder.cells_to_hide(audit, at)
-      if more.is_empty() { break }
-      for cell in more { audit.hide(cell) }
-    }
-
-    audit.record(
-      at,
-      simplex.solve(audit.question(at)) else panic("the true figures are a solution"),
-    )
-    expect audit.has_passed[at]
-  }
+  for at in audit.pending() { expect is_safe_unaided(edit audit, at) }
 }
