@@ -8,6 +8,10 @@
   add up, and that figures are whole numbers and never negative. A company also knows its own trade,
   and could use it to work out a neighboring hidden figure. That isn't checked. Nor is what a reader
   learns by comparing releases that were made from different trades or options.
+- **Should tables with further links be allowed?** Checking rows and columns isn't enough for tables
+  that form a ring (product by partner, partner by port and port by product), or for a column that
+  groups another (sectors of products) when no table crosses the two. We refuse both. The grouping
+  is detected from the trades, so a very small file can be refused by coincidence.
 - **Which outside solvers?** None is named, so a solver is any program that speaks the JSON in
   README.md, and one comes with the command.
 
@@ -23,3 +27,20 @@
 
 ## Other rules
 - A cell with no trade is published as 0, and is never hidden, since readers tend to know it.
+- Tables count as connected if they share any cell, even just the grand total. So all the tables for
+  one set of `--each` labels are connected, and no others are.
+- Connected tables are withheld once every solver has failed on one of their cells. Each gets one try
+  at a question, so to retry a solver, name it twice.
+- The same trades and options give the same tables, whatever the jobs and timing, as long as the
+  solvers find the true ranges. So a run that missed its deadline can safely be repeated.
+- Tables are saved as soon as they pass, and the deadline doesn't interrupt a save. The report is
+  printed at the end.
+- The folder for `--out` has to be new or empty, and only one run can use it at a time.
+- Values are whole numbers that aren't negative, and add up to at most 10^15. One bad line refuses
+  the whole file, and so does a file with no trades.
+- Companies' names are compared without regard to case or the spaces around them. Labels are trimmed,
+  keep their case, and can't be blank or "Total".
+- Tables can't be broken down by `company` or `value`.
+- A table lists only the labels that its own trades have, sorted by their bytes. A label that a
+  spreadsheet would run as a formula gets a `'` in front.
+- A file's name is its `--each` labels and its two columns, percent-encoded and joined by `+`.
