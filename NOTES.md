@@ -11,7 +11,12 @@
 - **Should tables with further links be allowed?** Checking rows and columns isn't enough for tables
   that form a ring (product by partner, partner by port and port by product), or for a column that
   groups another (sectors of products) when no table crosses the two. We refuse both. The grouping
-  is detected from the trades, so a very small file can be refused by coincidence.
+  is detected from the trades that aren't 0, for each set of `--each` labels. One that has it refuses
+  the whole run, so a year with very few trades can do that by coincidence.
+- **Should a partial grouping be refused too?** If one product has two sectors in every year, nothing
+  is refused, though a reader who knows the other products' sectors could still add those up. The
+  trades can't tell that from chance in a sparse table, so leave out one of the two tables, or cross
+  the two columns in its place.
 - **Which outside solvers?** None is named, so a solver is any program that speaks the JSON in
   README.md, and one comes with the command.
 

@@ -138,6 +138,29 @@ test "a mistake in the command or the trades releases nothing" with scenarios {
   })
 }
 
+// In 2024, Acme's hidden tin would be metal's 400 less copper's 300.
+test "a grouping that only one year has releases nothing" with scenarios {
+  with_tool(() => {
+    write_file(
+      "trades.csv",
+      """
+        company,year,sector,product,partner,value
+        Acme,2024,metal,tin,north,100
+        Bolt,2024,metal,copper,north,150
+        Cole,2024,metal,copper,north,150
+        Bolt,2024,food,salt,north,40
+        Cole,2024,food,salt,north,40
+        Bolt,2025,food,salt,north,40
+        Cole,2025,metal,salt,north,40
+        """,
+    )
+    expect run_command(
+      "release trades.csv --each year --table product,partner --table sector,partner --out out"
+    ) == refusal("in 2024, each product has just one sector, a link that can't be checked")
+    expect read_file("out/2024+product+partner.csv") is none
+  })
+}
+
 test "a table that can't be saved is reported, and doesn't stop the others" with scenarios {
   with_tool(() => {
     write_file("trades.csv", "{records}\nAcme,{"1".repeat(300)},tea,north,Quay,0")

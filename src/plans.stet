@@ -54,37 +54,52 @@ fn Plan.add_column(edit self, name: Str) -> Size {
   @columns.size - 1
 }
 
-// Says which copy of the tables a trade belongs in.
-pub fn Plan.split_labels(self, trade: Trade) -> [Text] { trade.labels[..@split_count] }
+// Returns the trades for each copy of the tables, by the labels that say which copy it is.
+pub fn Plan.split(self, all_trades: [Trade]) -> Map<List<Text>, List<Trade>> {
+  all_trades.group_by(trade => copy trade.labels[..@split_count])
+}
 
 // Fails if one column groups another, as sectors do products, since a reader could then add up
 // cells of one table to get those of another. It's allowed where a table crosses the two, as that
 // table's zeros then show the grouping to the checks.
+//
+// One copy of the tables is enough to refuse them all, since a grouping that holds in one year is
+// likely to hold for most labels in the others.
 pub fn Plan.refuse_nested_columns(self, all_trades: [Trade]) {
-  for fine in @split_count..@columns.size {
-    for coarse in @split_count..@columns.size {
-      is_crossed = @tables.has(Axes { rows: fine, columns: coarse })
-        or @tables.has(Axes { rows: coarse, columns: fine })
-      if fine != coarse and not is_crossed and @is_nested(all_trades, fine, coarse) {
-        fail error.other(
-          "each {@columns[fine]} has just one {@columns[coarse]}, a link that can't be checked"
-        )
-      }
+  for split, split_trades in @split(all_trades) {
+    if @nested_columns(split_trades) is some((fine, coarse)) {
+      link: LogLine =
+        "each {@columns[fine]} has just one {@columns[coarse]}, a link that can't be checked"
+      fail error.other(if split.is_empty() { link } else { "in {split.join(" ")}, {link}" })
     }
   }
 }
 
-// Whether each label in column `fine` always comes with the same label in column `coarse`. A coarse
-// column that doesn't vary only repeats the totals, so it doesn't count.
-fn Plan.is_nested(self, all_trades: [Trade], fine: Size, coarse: Size) -> Bool {
-  var parents = Map<(List<Text>, Text), Text>(), first_parents = Map<List<Text>, Text>()
-  var has_several_parents = false
-  for trade in all_trades {
-    split = copy @split_labels(trade)
-    parent = trade.labels[coarse]
-    if parents.get_or_insert((split, trade.labels[fine]), parent) != parent { return false }
-    if first_parents.get_or_insert(split, parent) != parent { has_several_parents = true }
+// Returns a column and one that groups it, if no table crosses the two.
+fn Plan.nested_columns(self, split_trades: [Trade]) -> (Size, Size)? {
+  for fine in @split_count..@columns.size {
+    for coarse in @split_count..@columns.size {
+      is_crossed = @tables.has(Axes { rows: fine, columns: coarse })
+        or @tables.has(Axes { rows: coarse, columns: fine })
+      if fine != coarse and not is_crossed and is_nested(split_trades, fine, coarse) {
+        return (fine, coarse)
+      }
+    }
   }
 
-  has_several_parents
+  none
+}
+
+// Whether each label in column `fine` always comes with the same label in column `coarse`. A coarse
+// column that doesn't vary only repeats the totals, so it doesn't count. Nor does a trade of 0,
+// since the figures add up in the same way without it.
+fn is_nested(split_trades: [Trade], fine: Size, coarse: Size) -> Bool {
+  var parents = Map<Text, Text>()
+  for trade in split_trades {
+    if trade.value == 0 { continue }
+    parent = trade.labels[coarse]
+    if parents.get_or_insert(trade.labels[fine], parent) != parent { return false }
+  }
+
+  Set.of(parents.values()).size > 1
 }

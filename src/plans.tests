@@ -42,9 +42,26 @@ const nested = """
 
 test "a column that groups another is refused, unless a table crosses the two" {
   expect refusal(["sector,partner", "product,partner"], ["year"], nested)
-    == "each product has just one sector, a link that can't be checked"
+    == "in 2025, each product has just one sector, a link that can't be checked"
   expect refusal(["sector,product", "product,partner"], ["year"], nested) == "accepted"
   expect refusal(["sector,partner", "product,partner"], [], nested) == "accepted"
+}
+
+test "a grouping in one year is refused, whatever the other years have" {
+  year = each(2024, 2027)
+  salt = "a,{year},food,salt,north,1\na,{year},metal,salt,north,1\n"
+  (header, some(lines)) = nested.cut('\n') else panic("there are trades")
+  records = each("{header}\n{salt}{lines}", "{nested}\n{salt}")
+  expect refusal(["sector,partner", "product,partner"], ["year"], records)
+    == "in 2025, each product has just one sector, a link that can't be checked"
+}
+
+test "a trade of 0 doesn't break a grouping" {
+  records = "company,sector,product,partner,value\na,food,tea,north,5\na,metal,tin,north,5\n"
+  tables: List<Text> = ["product,partner", "sector,partner"]
+  expect refusal(tables, [], "{records}a,metal,tea,north,0")
+    == "each product has just one sector, a link that can't be checked"
+  expect refusal(tables, [], "{records}a,metal,tea,north,1") == "accepted"
 }
 
 test "a column with one label groups nothing" {

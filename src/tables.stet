@@ -31,11 +31,7 @@ type Coverage = List<(Size, Text)>
 type Shares = Map<Text, Figure>
 
 pub fn make_groups(all_trades: [Trade], plan: Plan, policy: Policy) -> List<Group> {
-  var trades_by_split = Map<List<Text>, List<Trade>>()
-  for trade in all_trades {
-    trades_by_split.get_or_insert(copy plan.split_labels(trade), []).push(trade)
-  }
-
+  trades_by_split = plan.split(all_trades)
   trades_by_split.keys().sorted().map(split => {
     group_trades = trades_by_split.get(split) else panic("the key is the map's own")
     make_group(split, group_trades, plan, policy)

@@ -101,27 +101,45 @@ def check_year(trades, entries, margin_percent):
     return len(sensitive)
 
 
+def has_grouping(trades):
+    """Whether each partner has just one port, or each port one partner, as few trades may."""
+    pairs = {(trade["partner"], trade["port"]) for trade in trades}
+    partners, ports = (len(set(labels)) for labels in zip(*pairs))
+    return len(pairs) == max(partners, ports) and min(partners, ports) > 1
+
+
+def release(trades, folder, margin_percent):
+    """Returns the command's exit code."""
+    with open("trades.csv", "w") as file:
+        writer = csv.DictWriter(file, trades[0].keys())
+        writer.writeheader()
+        writer.writerows(trades)
+    return subprocess.call(
+        [PROGRAM, "release", "trades.csv", "--each=year", "--table=product,partner"]
+        + ["--table=product,port", f"--margin={margin_percent}", f"--out={folder}"]
+    )
+
+
 def check_release(seed, trade_count, products, partners, margin_percent):
     text = subprocess.check_output(
         [PROGRAM, "invent", f"--seed={seed}", f"--trades={trade_count}"]
         + [f"--products={products}", f"--partners={partners}"],
         text=True,
     )
-    with open("trades.csv", "w") as file:
-        file.write(text)
-    folder = f"out{seed}"
-    subprocess.run(
-        [PROGRAM, "release", "trades.csv", "--each=year", "--table=product,partner"]
-        + ["--table=product,port", f"--margin={margin_percent}", f"--out={folder}"],
-        check=True,
-    )
-
+    trades = list(csv.DictReader(text.splitlines()))
     by_year = defaultdict(list)
-    for trade in csv.DictReader(text.splitlines()):
+    for trade in trades:
         by_year[trade["year"]].append(trade)
+
+    folder = f"out{seed}"
+    years = [year for year in by_year if not has_grouping(by_year[year])]
+    if len(years) < len(by_year):
+        assert release(trades, folder, margin_percent) == 2, "a grouping wasn't refused"
+        assert not os.path.exists(folder)
+    assert release([t for t in trades if t["year"] in years], folder, margin_percent) == 0
+
     checked = sum(
-        check_year(trades, released_entries(folder, year), margin_percent)
-        for year, trades in by_year.items()
+        check_year(by_year[year], released_entries(folder, year), margin_percent) for year in years
     )
     assert checked > 0, "nothing was sensitive"
 
