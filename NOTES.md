@@ -36,6 +36,8 @@
   one set of `--each` labels are connected, and no others are.
 - Connected tables are withheld once every solver has failed on one of their cells. Each gets one try
   at a question, so to retry a solver, name it twice.
+- Tables with no sensitive cell go first, and never wait for a solver. The others start in order and
+  share the jobs, so a solver that hangs can delay them until its timeout.
 - The same trades and options give the same tables, whatever the jobs and timing, as long as the
   solvers find the true ranges. So a run that missed its deadline can safely be repeated.
 - Tables are saved as soon as they pass, and the deadline doesn't interrupt a save. The report is

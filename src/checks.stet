@@ -47,11 +47,23 @@ pub fn check_groups<R: Owned, E>(
   limits: Limits,
   finish: concurrent fn(Group, Outcome) -> R fails E,
 ) -> List<R> {
-  with Jobs = semaphore.Semaphore.new(limits.jobs) {
+  // A group that needs no solver goes first, so that it never waits behind one whose solver hangs.
+  order =
+    List.filled_by(groups.size, index => index).sorted_by(index => needs_solver(groups[index]))
+  var results = with Jobs = semaphore.Semaphore.new(limits.jobs) {
     // If every group started at once, they might all be nearly done at the deadline.
-    tasks.map(groups, max_tasks: limits.jobs, group => finish(group, check_group(group, limits)))
+    tasks.map(order, max_tasks: limits.jobs, index => {
+      (index, finish(groups[index], check_group(groups[index], limits)))
+    })
   }
+
+  results.sort_by(((index, _)) => index)
+  var in_order = List<R>()
+  for (_, finished) in take results { in_order.push(finished) }
+  in_order
 }
+
+fn needs_solver(group: Group) -> Bool { group.cells.any(cell => cell.is_sensitive()) }
 
 fn check_group(group: Group, limits: Limits) -> Outcome {
   time_left = limits.deadline - Clock.monotonic()

@@ -114,8 +114,23 @@ test "the deadline stops a stuck group, and not the others" {
   expect 8s <= Clock.monotonic() - start < 8.5s
 }
 
+test "a group that needs no solver passes, however many others are stuck" {
+  (jobs, stuck_count) = (each(1, 4), each(0..=6))
+  position = each(0..=stuck_count)
+  var groups = List.filled(stuck_count, one()), expected = List<Text>.filled(stuck_count, late)
+  groups.insert(position, harmless())
+  expected.insert(position, "......")
+  expect run(groups, [:takes(24h)], jobs, time: 2s) == expected
+}
+
+test "stuck groups give up their jobs at the timeout" {
+  timed_out = "no answer for a=0, b=0: solver 1 timed out"
+  expect run([one(), one(), one(), harmless(), three()], [:hangs_on(1)], time: 30s)
+    == [timed_out, timed_out, timed_out, "......", three_passed]
+}
+
 test "nothing passes after the deadline" {
-  expect run([one(), harmless()], [:takes(5s)], jobs: 1, time: 7s) == [late, late]
+  expect run([one(), one()], [:takes(5s)], jobs: 1, time: 7s) == [late, late]
   expect run([harmless()], [:takes(1s)], time: 0s) == [late]
 }
 

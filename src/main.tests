@@ -104,6 +104,16 @@ test "the tables that passed are released at the deadline" with scenarios {
   })
 }
 
+test "a year that needs no solver is released behind four that are stuck" with scenarios {
+  with_tool(() => {
+    stuck_years = [2021, 2022, 2023, 2024].map(year => "\nAcme,{year},tin,north,Quay,100")
+    write_file("trades.csv", records + stuck_years.join(""))
+    result = run_command("{release_all} --solver /bin/stuck --deadline 2s")
+    expect result.exit_code == 1 and result.stdout.contains(report_for_2025)
+    expect saved_tables() == [true, true, false, false]
+  })
+}
+
 test "the policy's options are used" with scenarios {
   with_tool(() => {
     expect run_command("{release_all}1 --dominance 60").stdout
