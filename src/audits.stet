@@ -14,10 +14,7 @@ spec fn could_be(group: Group, is_hidden: [Bool], figures: [Int]) -> Bool {
     and every at, figure in figures {
       figure >= 0 and (is_hidden[at] or figure == group.cells[at].value)
     }
-    and every sum in group.sums {
-      figures.get(sum.total) is some(total)
-        and total == sum.parts.sum(part => figures.get(part) else 0)
-    }
+    and every table in group.tables { table.adds_up(figures) }
 }
 
 // Whether the cell could, for all that a reader can tell, be a whole margin lower or higher.
