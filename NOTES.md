@@ -4,8 +4,12 @@
 - **When does one company dominate a figure?** SPEC.md gives no share. We take 70% or more.
 - **How narrow is too narrow?** We ask that the deduced range reaches 15% below and 15% above the
   true figure. Both numbers are options.
+- **What if a figure can't seem that much lower?** No hiding makes a 1 seem lower, or a total of three
+  cells seem less than 3. Such a figure passes once its range reaches down to that floor, and up by
+  the whole margin. The alternative is to withhold its tables for good.
 - **What does a reader know?** We take SPEC.md's threat: every released figure, that rows and columns
-  add up, and that figures are whole numbers and never negative. A company also knows its own trade,
+  add up, and that figures are whole numbers. Since an empty cell is never hidden, a reader also knows
+  that each `x` is at least 1. A company also knows its own trade,
   and could use it to work out a neighboring hidden figure. That isn't checked. Nor is what a reader
   learns by comparing releases that were made from different trades or options.
 - **Should tables with further links be allowed?** Checking rows and columns isn't enough for tables
@@ -32,6 +36,8 @@
 
 ## Other rules
 - A cell with no trade is published as 0, and is never hidden, since readers tend to know it.
+- In a chain of three or more tables, a total's floor isn't always found. If its margin reaches below
+  the real floor, as with figures near 1 or a margin near 100, its tables are withheld.
 - Tables count as connected if they share any cell, even just the grand total. So all the tables for
   one set of `--each` labels are connected, and no others are.
 - Connected tables are withheld once every solver has failed on one of their cells. Each gets one try

@@ -44,9 +44,10 @@ A solver is a program that reads one question from standard input, prints the an
     echo '{"unknowns":2,"equations":[{"plus":[0,1],"minus":[],"equals":7}],"target":0,"ceiling":99}' |
       tmp/main solve
 
-The unknowns are the hidden cells, numbered from 0, and are whole numbers that aren't negative. In each
-equation, those in `plus` less those in `minus` come to `equals`. The answer gives every unknown's
-value where the `target` is lowest, and where it's highest without going over `ceiling`:
+There's an unknown for each hidden cell, numbered from 0. It's the cell's figure less 1, and so a
+whole number that isn't negative. In each equation, those in `plus` less those in `minus` come to
+`equals`. The answer gives every unknown's value where the `target` is lowest, and where it's highest
+without going over `ceiling`:
 
     {"lowest":[0,7],"highest":[7,0]}
 

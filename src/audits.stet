@@ -1,5 +1,6 @@
 // Keeps track of which of a group's cells are hidden and which have passed their check. No other
 // module can change either, so solvers and the choice of cells to hide needn't be trusted.
+import ./floors
 import ./questions { Answer, Equation, Question }
 import ./tables { Group, Sum }
 import ./trades { Figure }
@@ -7,36 +8,55 @@ import ./trades { Figure }
 // Above any figure plus its margin. It's a constant so that it tells a solver nothing.
 const ceiling = 2 * trades.max_figure
 
-// Whether a reader has no way to tell that `figures` aren't the group's real ones.
+// Whether a reader has no way to tell that `figures` aren't the group's real ones. An empty cell is
+// never hidden, so the reader knows that a hidden one is at least 1.
 spec fn could_be(group: Group, is_hidden: [Bool], figures: [Int]) -> Bool {
   figures.size == group.cells.size
     and is_hidden.size == group.cells.size
     and every at, figure in figures {
-      figure >= 0 and (is_hidden[at] or figure == group.cells[at].value)
+      if is_hidden[at] { figure >= 1 } else { figure == group.cells[at].value }
     }
     and every table in group.tables { table.adds_up(figures) }
 }
 
-// Whether the cell could, for all that a reader can tell, be a whole margin lower or higher.
+// Whether the cell could be no lower than `figure`, even if every cell that has trade were hidden.
+spec fn is_rock_bottom(group: Group, at: Int, figure: Int) -> Bool {
+  every figures: [Int] {
+    if floors.is_conceivable(group, figures) { figure <= (figures.get(at) else 0) }
+  }
+}
+
+// Whether the cell could, for all that a reader can tell, be a whole margin higher, and also either
+// a whole margin lower or as low as any hiding could make it seem.
 spec fn is_in_doubt(group: Group, is_hidden: [Bool], at: Int) -> Bool {
   group.cells.get(at) is some(cell)
     and cell.margin is some(margin)
     and any lower: [Int] {
-      could_be(group, is_hidden, lower) and lower[at] <= cell.value - margin
+      could_be(group, is_hidden, lower)
+        and lower[at] <= cell.value
+        and (lower[at] <= cell.value - margin or is_rock_bottom(group, at, lower[at]))
     }
     and any higher: [Int] {
       could_be(group, is_hidden, higher) and higher[at] >= cell.value + margin
     }
 }
 
+// How far below and above its true figure a sensitive cell's range has to reach.
+pub data Reach { below: Figure, above: Figure }
+
 pub type Audit {
   pub readonly group: Group,
   pub readonly is_hidden: List<Bool>,
   pub readonly has_passed: List<Bool>,
+  floors: List<Int>,
 }
+  claim floors.are_floors(@group, @floors)
   claim @is_hidden.size == @group.cells.size and @has_passed.size == @group.cells.size
   claim every at, cell in @group.cells {
     if cell.is_sensitive() { @is_hidden[at] }
+  }
+  claim every at, cell in @group.cells {
+    if @is_hidden[at] { cell.value > 0 }
   }
   claim every at, passed in @has_passed {
     if passed { is_in_doubt(@group, @is_hidden, at) }
@@ -57,12 +77,13 @@ pub fn Audit.new(take group: Group) -> Audit {
 
   is_hidden = group.cells.map(cell => cell.is_sensitive())
   has_passed = List.filled(group.cells.size, false)
-  Audit { group, is_hidden, has_passed }
+  Audit { floors: floors.find(group), group, is_hidden, has_passed }
 }
 
 // Hiding a cell only adds to a reader's doubt, so the cells that have passed needn't be asked about
 // again.
 pub fn Audit.hide(edit self, at: Size) {
+  require @group.cells[at].value > 0
   claim @group == old @group and @has_passed == old @has_passed
   claim every other, was_hidden in old @is_hidden {
     @is_hidden[other] == (was_hidden or other == at)
@@ -74,6 +95,12 @@ pub fn Audit.hide(edit self, at: Size) {
 // What every table that has this cell would show for it.
 pub fn Audit.published(self, at: Size) -> Figure? {
   if @is_hidden[at] { none } else { @group.cells[at].value }
+}
+
+pub fn Audit.reach_needed(self, at: Size) -> Reach {
+  cell = @group.cells[at]
+  margin = cell.margin else panic("only a sensitive cell is checked")
+  Reach { below: min(margin, cell.value - @floors[at]), above: margin }
 }
 
 // The sensitive cells that have yet to pass.
@@ -96,8 +123,8 @@ pub fn Audit.cleared(self) -> Cleared? {
   if @pending().is_empty() { Cleared { audit: self } } else { none }
 }
 
-// Asks about a hidden cell. The unknowns are the hidden cells in order, and the equations are made
-// only from published figures.
+// Asks about a hidden cell. The unknowns are what each hidden cell has beyond 1, in order, and the
+// equations are made only from published figures.
 pub fn Audit.question(self, at: Size) -> Question {
   var unknowns = List<Size?>(), count = 0
   for is_hidden in @is_hidden {
@@ -109,8 +136,8 @@ pub fn Audit.question(self, at: Size) -> Question {
     plus = sum.parts.filter_map(part => unknowns[part])
     minus = [sum.total].filter_map(total => unknowns[total])
     if plus.is_empty() and minus.is_empty() { return none }
-    known_parts = sum.parts.filter_map(part => @published(part)).sum()
-    Equation { plus, minus, equals: (@published(sum.total) else 0) - known_parts }
+    known_parts = sum.parts.sum(part => @published(part) else 1)
+    Equation { plus, minus, equals: (@published(sum.total) else 1) - known_parts }
   })
 
   target = unknowns[at] else panic("only a hidden cell is asked about")
@@ -126,12 +153,11 @@ pub fn Audit.accepts(self, answer: Answer) -> Bool {
 pub fn Audit.record(edit self, at: Size, answer: Answer) {
   claim @group == old @group and @is_hidden == old @is_hidden
 
-  cell = @group.cells[at]
-  margin = cell.margin else panic("only a sensitive cell is checked")
+  (value, reach) = (@group.cells[at].value, @reach_needed(at))
   if @figures_from(answer.lowest) is some(lower)
-      and lower[at] <= cell.value - margin
+      and lower[at] <= value - reach.below
       and @figures_from(answer.highest) is some(higher)
-      and higher[at] >= cell.value + margin {
+      and higher[at] >= value + reach.above {
     @has_passed[at] = true
   }
 }
@@ -145,7 +171,7 @@ fn Audit.figures_from(self, values: [Int]) -> List<Int>? {
     if @is_hidden[at] {
       value = try values.get(used)
       if value < 0 { return none }
-      figures.push(value)
+      figures.push(try value.checked_add(1))
       used += 1
     } else {
       figures.push(cell.value)

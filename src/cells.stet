@@ -15,7 +15,7 @@ pub data Cell {
   // Only a sensitive cell has this. A reader mustn't be able to rule out a figure that's this much
   // lower than the true one, nor one that's this much higher.
   margin: Figure?,
-}
+} where margin is none or value > 0
 
 // `shares` has each company's total in the cell.
 pub fn Cell.new(name: Str, shares: [Figure], policy: Policy) -> Cell {

@@ -124,10 +124,18 @@ test "the policy's options are used" with scenarios {
         + "A,1,1,100\n"
         + ["1,2", "2,1", "2,2"].map(cell => "B,{cell},25\nC,{cell},25\n").join(""),
     )
-    expect run_command("release trades.csv --table a,b --out 50 --margin 50").stdout
+    expect run_command("release trades.csv --table a,b --out 49 --margin 49").stdout
       == "released a+b.csv: 9 cells, 1 sensitive, 3 more hidden\n"
-    expect run_command("release trades.csv --table a,b --out 51 --margin 51").exit_code == 0
-    expect read_file("51/a+b.csv") != read_file("50/a+b.csv")
+    expect run_command("release trades.csv --table a,b --out 50 --margin 50").exit_code == 0
+    expect read_file("50/a+b.csv") != read_file("49/a+b.csv")
+  })
+}
+
+test "four figures of 1 aren't given away by totals of 2" with scenarios {
+  with_tool(() => {
+    write_file("trades.csv", "company,a,b,value\nA,1,1,1\nB,1,2,1\nC,2,1,1\nD,2,2,1\n")
+    expect run_command("release trades.csv --table a,b --out out").exit_code == 0
+    expect read_file("out/a+b.csv") == "a / b,1,2,Total\n1,x,x,x\n2,x,x,x\nTotal,x,x,x\n"
   })
 }
 

@@ -1,9 +1,9 @@
 import ./plans { Plan }
-import ./samples { Layout, SmallTrades }
+import ./samples { Layout, SmallTrade, SmallTrades }
 import ./simplex
 import ./trades
 
-// Checks and hides until every cell has passed, one cell at a time.
+// Checks and hides, one cell at a time, until every cell has passed or nothing more is proposed.
 fn protected(group: Group) -> Audit {
   finder = Finder.new(group)
   var audit = Audit.new(group)
@@ -15,7 +15,7 @@ fn protected(group: Group) -> Audit {
     if audit.has_passed[at] { continue }
 
     more = finder.cells_to_hide(audit, at)
-    expect not more.is_empty()
+    if more.is_empty() { break }
     for cell in more {
       expect not audit.is_hidden[cell] and group.cells[cell].value > 0
       audit.hide(cell)
@@ -63,6 +63,15 @@ test "it hides totals where the inner cells are empty" {
   expect drawn(protected(samples.group_of(["100* 0", "0 60"]))) == ["x 0 x", "0 60 60", "x 60 x"]
 }
 
+test "a cell of 1 gets a rectangle that lets it rise" {
+  expect drawn(protected(samples.group_of(["1* 2 9", "2 2 9", "9 9 9"])))
+    == ["x x 9 12", "x x 9 13", "9 9 9 27", "12 13 27 52"]
+
+  // The cell of 1 at the far corner would rise with it, so it's no obstacle.
+  expect drawn(protected(samples.group_of(["1* 2 9", "2 1* 9", "9 9 9"])))
+    == ["x x 9 12", "x x 9 12", "9 9 9 27", "12 12 27 51"]
+}
+
 const linked = """
   company,product,partner,port,value
   Acme,tin,north,Quay,100
@@ -100,8 +109,28 @@ test "it looks further when the patterns around a cell are used up" {
   expect is_safe_unaided(edit audit, 0)
 }
 
+// A chain's floors can be too low. That only matters to a cell that has to seem lower than it would
+// be if every trade were 1, and all that has trade is hidden before that cell is given up on.
+fn is_excused(audit: Audit, at: Size, small_trades: SmallTrades, layout: Layout) -> Bool {
+  cells = audit.group.cells
+  layout is :chain
+    and cells[at].value - audit.reach_needed(at).below < small_trades.size
+    and every other, cell in cells { audit.is_hidden[other] == (cell.value > 0) }
+}
+
 test "any tables can be protected" (small_trades: SmallTrades, layout: Layout) {
-  _ = protected(samples.small_group(small_trades, layout))
+  audit = protected(samples.small_group(small_trades, layout))
+  expect audit.pending().first_items(1).all(at => is_excused(audit, at, small_trades, layout))
+}
+
+// The total for a0 is at least 3, since it has all of c0's three cells. But those reach it by way
+// of two labels of b, so no one row or column shows that.
+test "a total in a chain doesn't pass on a floor that wasn't found" {
+  labels: [[u8; 4]] = [[0, 0, 0, 0], [0, 1, 0, 1], [0, 1, 0, 2], [1, 2, 1, 0]]
+  small_trades = labels.map(([a, b, c, d]) => SmallTrade { company: 0, a, b, c, d, value: 1 })
+  audit = protected(samples.small_group(small_trades, :chain))
+  stuck = audit.pending()[0]
+  expect audit.group.cells[stuck].name == "a=a0" and is_excused(audit, stuck, small_trades, :chain)
 }
 
 test "with no solver's help, it only stops once a cell is safe" (
@@ -109,5 +138,7 @@ test "with no solver's help, it only stops once a cell is safe" (
   layout: Layout,
 ) {
   var audit = Audit.new(samples.small_group(small_trades, layout))
-  for at in audit.pending() { expect is_safe_unaided(edit audit, at) }
+  for at in audit.pending() {
+    expect is_safe_unaided(edit audit, at) or is_excused(audit, at, small_trades, layout)
+  }
 }

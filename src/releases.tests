@@ -10,7 +10,7 @@ test "a table shows exact figures, and one mark for every hidden cell" {
   for at in [1, 4, 5] { audit.hide(at) }
   expect audit.cleared() is none
 
-  audit.record(0, Answer { lowest: [40, 120, 120, 0], highest: [160, 0, 0, 120] })
+  audit.record(0, Answer { lowest: [40, 118, 118, 0], highest: [158, 0, 0, 118] })
   cleared = audit.cleared() else panic("its one sensitive cell has passed")
   expect to_csv(cleared, 0).lines() == [
     "a / b,0,1,2,Total",

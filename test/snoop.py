@@ -52,13 +52,17 @@ def released_entries(folder, year):
     return entries
 
 
-def can_move(hidden, cell, source, sink, amount):
-    """Whether `amount` can flow from source to sink through the other hidden cells."""
+def movable(hidden, cell, source, sink, limit):
+    """How much can flow from source to sink through the other hidden cells, up to `limit`.
+
+    An empty cell is never hidden, so each of them has to keep 1.
+    """
     room = defaultdict(Counter)
     for (tail, head), value in hidden.items():
         if (tail, head) != cell:
-            room[tail][head], room[head][tail] = math.inf, value
-    while amount > 0:
+            room[tail][head], room[head][tail] = math.inf, value - 1
+    moved = 0
+    while moved < limit:
         came_from, waiting = {source: None}, deque([source])
         while waiting and sink not in came_from:
             node = waiting.popleft()
@@ -67,17 +71,17 @@ def can_move(hidden, cell, source, sink, amount):
                     came_from[neighbor] = node
                     waiting.append(neighbor)
         if sink not in came_from:
-            return False
+            break
         path, node = [], sink
         while node != source:
             path.append((came_from[node], node))
             node = came_from[node]
-        step = min(amount, *(room[tail][head] for tail, head in path))
+        step = min(limit - moved, *(room[tail][head] for tail, head in path))
         for tail, head in path:
             room[tail][head] -= step
             room[head][tail] += step
-        amount -= step
-    return True
+        moved += step
+    return moved
 
 
 def check_year(trades, entries, margin_percent):
@@ -88,6 +92,8 @@ def check_year(trades, entries, margin_percent):
         assert entry in ("x", str(values[edge])), f"{edge} isn't exact"
 
     hidden = {edge: values[edge] for edge, entry in entries.items() if entry == "x"}
+    with_trade = {edge: value for edge, value in values.items() if value > 0}
+    assert hidden.keys() <= with_trade.keys(), "an empty cell is hidden"
     sensitive = [
         edge for edge, value in values.items()
         if value > 0 and max(shares[edge].values()) * 100 >= 70 * value
@@ -96,8 +102,13 @@ def check_year(trades, entries, margin_percent):
         assert edge in hidden, f"{edge} is published"
         margin = -(-values[edge] * margin_percent // 100)
         tail, head = edge
-        assert can_move(hidden, edge, head, tail, margin), f"{edge} can't be much higher"
-        assert can_move(hidden, edge, tail, head, margin), f"{edge} can't be much lower"
+        assert movable(hidden, edge, head, tail, margin) == margin, f"{edge} can't be much higher"
+
+        # It may fall short of the margin only if it would with every other figure hidden too.
+        limit = min(margin, values[edge] - 1)
+        fall = movable(hidden, edge, tail, head, limit)
+        if fall < limit:
+            assert fall == movable(with_trade, edge, tail, head, limit), f"{edge} can't be much lower"
     return len(sensitive)
 
 
@@ -120,7 +131,7 @@ def release(trades, folder, margin_percent):
     )
 
 
-def check_release(seed, trade_count, products, partners, margin_percent):
+def check_release(seed, trade_count, products, partners, margin_percent, divisor=1):
     text = subprocess.check_output(
         [PROGRAM, "invent", f"--seed={seed}", f"--trades={trade_count}"]
         + [f"--products={products}", f"--partners={partners}"],
@@ -129,6 +140,7 @@ def check_release(seed, trade_count, products, partners, margin_percent):
     trades = list(csv.DictReader(text.splitlines()))
     by_year = defaultdict(list)
     for trade in trades:
+        trade["value"] = -(-int(trade["value"]) // divisor)
         by_year[trade["year"]].append(trade)
 
     folder = f"out{seed}"
@@ -150,3 +162,8 @@ else:
     for seed in range(24):
         check_release(seed, (30, 300, 3000, 10000)[seed % 4], 10, 8, (15, 50, 100)[seed % 3])
     check_release(24, 100_000, 100, 50, 15)
+
+    # With values as small as these, it matters that a hidden figure can't be 0.
+    for seed in range(25, 37):
+        margin_percent = (15, 50, 100)[seed % 3]
+        check_release(seed, (60, 300)[seed % 2], 10, 8, margin_percent, (400, 99999)[seed // 2 % 2])
