@@ -123,25 +123,46 @@ pub fn Audit.cleared(self) -> Cleared? {
   if @pending().is_empty() { Cleared { audit: self } } else { none }
 }
 
-// Asks about a hidden cell. The unknowns are what each hidden cell has beyond 1, in order, and the
-// equations are made only from published figures.
+// Asks about a hidden cell.
 pub fn Audit.question(self, at: Size) -> Question {
+  question_from(@group.sums, @all_published(), at)
+}
+
+fn Audit.all_published(self) -> List<Figure?> {
+  List.filled_by(@is_hidden.size, at => @published(at))
+}
+
+// The unknowns are what each hidden cell has beyond 1, in order.
+fn question_from(sums: [Sum], published: [Figure?], at: Size) -> Question {
   var unknowns = List<Size?>(), count = 0
-  for is_hidden in @is_hidden {
-    unknowns.push(if is_hidden { count } else { none })
-    count += Int(is_hidden)
+  for figure in published {
+    unknowns.push(if figure is none { count } else { none })
+    count += Int(figure is none)
   }
 
-  equations = @group.sums.filter_map(sum => {
+  equations = sums.filter_map(sum => {
     plus = sum.parts.filter_map(part => unknowns[part])
     minus = [sum.total].filter_map(total => unknowns[total])
     if plus.is_empty() and minus.is_empty() { return none }
-    known_parts = sum.parts.sum(part => @published(part) else 1)
-    Equation { plus, minus, equals: (@published(sum.total) else 1) - known_parts }
+    known_parts = sum.parts.sum(part => published[part] else 1)
+    Equation { plus, minus, equals: (published[sum.total] else 1) - known_parts }
   })
 
   target = unknowns[at] else panic("only a hidden cell is asked about")
   Question { unknowns: count, equations, target, ceiling }
+}
+
+// Two audits whose tables would look the same in print ask the same question, whatever their hidden
+// figures, their margins and the cells that have passed.
+pub proof fn questions_hold_no_hidden_figure(one: Audit, other: Audit, at: Size) {
+  require one.group.tables == other.group.tables and one.is_hidden == other.is_hidden
+  require every cell, is_hidden in one.is_hidden {
+    is_hidden or one.group.cells[cell].value == other.group.cells[cell].value
+  }
+
+  claim if one.question(at) returns asked and other.question(at) returns also_asked {
+    asked == also_asked
+  }
 }
 
 // Whether both ends of an answer agree with the tables as they would be published now.

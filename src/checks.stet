@@ -120,6 +120,8 @@ fn give_way() {
 
 // Tries each solver in turn, until one gives an answer that fits the tables.
 fn get_answer(audit: Audit, at: Size, limits: Limits) -> Answer {
+  claim before Solvers.ask(_, question) { question == audit.question(at) }
+
   var failures = List<Text>()
   for solver in 0..limits.solver_count {
     // The timeout starts once the solver has its permit, so waiting in line doesn't use it up.

@@ -16,6 +16,9 @@ import ./solvers { Programs, Solvers }
 import ./tables { Group }
 import ./trades
 
+// A solver is only reached by way of the function whose claims say what it's asked.
+claim never uses Solvers.ask except [checks.get_answer]
+
 // Prepares trade tables for release, hiding every figure that would give a company away.
 type Command =
   // make tables from a CSV of trades, and save those that pass

@@ -19,12 +19,18 @@ pub fn Programs.count(self) -> Size { max(@named.size, 1) }
 
 pub Programs is Solvers {
   fn ask(self, solver: Size, question: Question) -> Solvers.ask {
+    claim before run(_, sent) { sent == question }
+
     if @named.is_empty() { return run("/proc/self/exe solve", question) }
     run("{@named[solver].setting()}", question)
   }
 }
 
 fn run(command: Command, question: Question) -> Solvers.ask {
+  claim before exec.run(input: sent) {
+    sent is some(line) and line.size > 0 and json.spells(line[..line.size - 1], question)
+  }
+
   // A solver may be a script around another program, which has to be stopped along with it.
   options = exec.Start { group: :tree(0s), error: :inherit, input_permit: exec.any_input() }
   finished = exec.run(

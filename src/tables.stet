@@ -10,6 +10,8 @@ pub type Group {
   pub readonly tables: List<Table>,
   pub readonly sums: List<Sum>,
 }
+  claim @sums == @tables.flat_map(table => table.sums())
+
   // The sums say just what the rows and columns of the tables do.
   claim every figures: [Int] {
     (every sum in @sums { sum.holds(figures) })
