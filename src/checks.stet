@@ -6,7 +6,7 @@
 import semaphore
 import tasks
 import ./audits { Audit, Cleared }
-import ./questions { Answer }
+import ./questions { Answer, Question }
 import ./rectangles { Finder }
 import ./solvers { Solvers }
 import ./tables { Group }
@@ -66,6 +66,10 @@ pub fn check_groups<R: Owned, E>(
 fn needs_solver(group: Group) -> Bool { group.cells.any(cell => cell.is_sensitive()) }
 
 fn check_group(group: Group, limits: Limits) -> Outcome {
+  claim if result is :passed(cleared) {
+    cleared.audit.group == group and last Clock.monotonic() returned now and now < limits.deadline
+  }
+
   time_left = limits.deadline - Clock.monotonic()
   cleared = tasks.limit_waits(time_left, () => protect(group, limits)) catch reason {
     return :withheld(reason)
@@ -75,6 +79,8 @@ fn check_group(group: Group, limits: Limits) -> Outcome {
 }
 
 fn protect(group: Group, limits: Limits) -> Cleared {
+  claim if succeeds { result.audit.group == group }
+
   finder = Finder.new(group)
   var audit = Audit.new(group)
   loop {
@@ -89,6 +95,8 @@ fn protect(group: Group, limits: Limits) -> Cleared {
 // Each answer has two values for every hidden cell, so keeping a whole round's could take
 // gigabytes.
 fn check_pending(edit audit: Audit, limits: Limits) {
+  claim audit.group == old audit.group
+
   pending = audit.pending()
   for batch in pending.chunks(limits.jobs * answers_per_job) {
     answers = tasks.map(batch, max_tasks: limits.jobs, at => get_answer(audit, at, limits))
@@ -101,6 +109,8 @@ fn check_pending(edit audit: Audit, limits: Limits) {
 
 // Hides a pattern around each cell that hasn't passed, and returns whether anything new was hidden.
 fn hide_more(edit audit: Audit, finder: Finder) -> Bool {
+  claim audit.group == old audit.group
+
   var has_hidden = false
   for at in audit.pending() {
     give_way()
@@ -122,12 +132,19 @@ fn give_way() {
 fn get_answer(audit: Audit, at: Size, limits: Limits) -> Answer {
   claim before Solvers.ask(_, question) { question == audit.question(at) }
 
+  // An answer only counts if it came from a call that its timeout didn't interrupt.
+  claim if succeeds {
+    last ask_within(_, _, timeout) returned reply
+      and timeout == limits.timeout
+      and reply is :whole(:answered(answer))
+      and answer == result
+  }
+
   var failures = List<Text>()
   for solver in 0..limits.solver_count {
     // The timeout starts once the solver has its permit, so waiting in line doesn't use it up.
     reply = semaphore.with_permit(Jobs, () => {
-      question = audit.question(at)
-      tasks.within(limits.timeout, () => Solvers.ask(solver, question))
+      ask_within(solver, audit.question(at), limits.timeout)
     }) catch _ {
       fail Reason.out_of_time
     }
@@ -145,4 +162,8 @@ fn get_answer(audit: Audit, at: Size, limits: Limits) -> Answer {
   }
 
   fail Reason.unanswered(audit.group.cells[at].name, failures)
+}
+
+fn ask_within(solver: Size, question: Question, timeout: Duration) -> tasks.Within<Solvers.ask> {
+  tasks.within(timeout, () => Solvers.ask(solver, question))
 }

@@ -1,5 +1,4 @@
 import sim
-import ./questions { Question }
 import ./samples
 import ./simplex
 
