@@ -16,6 +16,10 @@ import ./solvers { Programs, Solvers }
 import ./tables { Group }
 import ./trades
 
+// A file is only written by way of the function whose claims say what's in it. That doesn't
+// cover what a solver does, since it's another program.
+claim never uses files except [files.read, releases.reserve_folder, releases.save, solvers.run]
+
 // A solver is only reached by way of the function whose claims say what it's asked.
 claim never uses Solvers.ask except [checks.get_answer]
 

@@ -2,7 +2,8 @@
 import csv
 import error
 import io
-import ./audits { Cleared }
+import system
+import ./audits { Audit, Cleared }
 import ./tables { Table }
 
 const hidden_mark = "x"
@@ -10,6 +11,8 @@ const hidden_mark = "x"
 // Makes the folder, and keeps other runs out of it until the lock is dropped. It has to be empty,
 // or an earlier run's table could pass for one of this run's.
 pub fn reserve_folder(folder: Path) -> io.Lock {
+  claim never uses files except [files.read, io.make_folders, io.lock]
+
   io.make_folders(folder)
   lock = io.lock("{folder}/", 0s)
   if not io.list_names(folder).is_empty() { fail error.other("the folder for --out isn't empty") }
@@ -18,18 +21,64 @@ pub fn reserve_folder(folder: Path) -> io.Lock {
 
 pub fn file_name(table: Table) -> Text { "{table.name}.csv" }
 
+// Whether a CSV reader finds the table in `text`, and nothing else: its labels along the top and
+// the side, and each cell's entry where its own row and column meet.
+spec fn shows(text: [u8], audit: Audit, table: Table) -> Bool {
+  found = csv.table_of(text, ',')
+  csv.is_table(text, ',', system.no_limit)
+    and found.size == table.row_labels.size + 1
+    and every line in found { line.size == table.column_labels.size + 1 }
+    and reads_as(found[0][0], table.corner_label)
+    and every column, label in table.column_labels { reads_as(found[0][column + 1], label) }
+    and every row, label in table.row_labels { reads_as(found[row + 1][0], label) }
+    and every row, line in table.grid {
+      every column, at in line { is_entry(found[row + 1][column + 1], audit, at) }
+    }
+}
+
+spec fn is_entry(found: [u8], audit: Audit, at: Size) -> Bool {
+  audit.group.cells.get(at) is some(cell)
+    and if audit.is_hidden[at] { reads_as(found, "x") } else { reads_as(found, "{cell.value}") }
+}
+
+// That's apart from any mark that stops a spreadsheet from running it as a formula.
+spec fn reads_as(found: [u8], expected: Str) -> Bool { csv.reads_back_as(found, expected, true) }
+
 // Saves one of the cleared group's tables, whole or not at all.
 pub fn save(folder: Path, cleared: Cleared, index: Size) {
+  claim never uses files except [io.save_new]
+  claim before io.save_new(_, text, _) {
+    cleared.audit.group.tables.get(index) is some(table) and shows(text, cleared.audit, table)
+  }
+
   name = file_name(cleared.audit.group.tables[index])
   io.save_new("{folder}/{name}", to_csv(cleared, index))
 }
 
 fn to_csv(cleared: Cleared, index: Size) -> Text {
+  claim shows(result, cleared.audit, cleared.audit.group.tables[index])
+
   table = cleared.audit.group.tables[index]
+  header = [table.corner_label] + table.column_labels
+  body = List.filled_by(
+    table.grid.size,
+    row => [table.row_labels[row]] + entries(cleared, table.grid[row]),
+  )
+  lines = [header] + body
+  text = write_lines(lines)
+  proof csv.written_table_reads_back(text, lines, ',', true)
+  text
+}
+
+fn write_lines(lines: [List<Text>]) -> Text {
+  proved require every line in lines { line.size > 0 }
+  claim csv.is_written_table(result, lines, ',', true)
+
   var writer = csv.Writer.for_people(',', line_ending: :lf)
-  writer.write_row([table.corner_label] + table.column_labels)
-  for row, line in table.grid {
-    writer.write_row([table.row_labels[row]] + entries(cleared, line))
+  for at, line in lines {
+    spec earlier = writer.pending_text()
+    writer.write_row(line)
+    proof csv.written_table_grows(writer.pending_text(), earlier, lines, at, writer)
   }
 
   writer.take_text()

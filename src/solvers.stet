@@ -27,6 +27,7 @@ pub Programs is Solvers {
 }
 
 fn run(command: Command, question: Question) -> Solvers.ask {
+  claim never uses files except [exec.run]
   claim before exec.run(input: sent) {
     sent is some(line) and line.size > 0 and json.spells(line[..line.size - 1], question)
   }
