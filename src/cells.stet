@@ -8,8 +8,13 @@ pub data Policy {
   margin: Percent,     // how far each way a reader has to be in doubt about such a figure
 }
 
+// Which trades a cell covers, as a label for each of the plan's columns. It has "Total" for a
+// column that the cell isn't broken down by, so it's the same in every table that shows the cell.
+pub type Coverage = List<Text>
+
 pub data Cell {
   name: Text,
+  coverage: Coverage,
   value: Figure,
 
   // Only a sensitive cell has this. A reader mustn't be able to rule out a figure that's this much
@@ -18,8 +23,8 @@ pub data Cell {
 } where margin is none or value > 0
 
 // `shares` has each company's total in the cell.
-pub fn Cell.new(name: Str, shares: [Figure], policy: Policy) -> Cell {
-  claim result.value == shares.sum()
+pub fn Cell.new(name: Str, coverage: [Text], shares: [Figure], policy: Policy) -> Cell {
+  claim result.coverage == coverage and result.value == shares.sum()
   claim result.is_sensitive()
     == any share in shares { share > 0 and share * 100 >= policy.dominance * shares.sum() }
   claim if result.margin is some(margin) { margin * 100 >= policy.margin * result.value }
@@ -36,7 +41,7 @@ pub fn Cell.new(name: Str, shares: [Figure], policy: Policy) -> Cell {
   value = Figure.of(shares.sum()) else panic("all the trades add up to a Figure")
   is_dominated = shares.any(share => share > 0 and share * 100 >= policy.dominance * value)
   margin: Figure? = if is_dominated { (value * policy.margin).ceil_div(100) } else { none }
-  Cell { name, value, margin }
+  Cell { name, coverage, value, margin }
 }
 
 pub fn Cell.is_sensitive(self) -> Bool { @margin is not none }

@@ -1,5 +1,5 @@
 fn margin_for(shares: [Figure]) -> Figure? {
-  Cell.new("tea", shares, Policy { dominance: 70, margin: 15 }).margin
+  Cell.new("tea", ["tea"], shares, Policy { dominance: 70, margin: 15 }).margin
 }
 
 test "a company dominates from exactly the policy's share" {

@@ -8,7 +8,7 @@ import graph
 import ./trades { Trade }
 
 // The two columns of the trades that a table is broken down by, as positions in `Plan.columns`.
-pub data Axes { rows: Size, columns: Size }
+pub data Axes { rows: Size, columns: Size } where rows != columns
 
 pub type Plan {
   // The columns to read from the trades. The first `split_count` of them split the trades into
@@ -28,19 +28,19 @@ pub fn Plan.new(tables: [Text], splits: [Text]) -> Plan {
   for table in tables {
     (rows, some(columns)) = table.cut(',')
       else fail error.other("--table {table} should be two columns, as in product,partner")
-    axes = Axes { rows: plan.add_column(rows), columns: plan.add_column(columns) }
-    if min(axes.rows, axes.columns) < plan.split_count {
+    (rows_at, columns_at) = (plan.add_column(rows), plan.add_column(columns))
+    if min(rows_at, columns_at) < plan.split_count {
       fail error.other("--table {table} uses a column that --each uses too")
     }
 
-    if axes.rows == axes.columns { fail error.other("--table {table} uses a column twice") }
-    if not linked.union(axes.rows, axes.columns) {
+    if rows_at == columns_at { fail error.other("--table {table} uses a column twice") }
+    if not linked.union(rows_at, columns_at) {
       fail error.other(
         "--table {table} joins columns that other tables already link, which can't be checked"
       )
     }
 
-    plan.tables.push(axes)
+    plan.tables.push(Axes { rows: rows_at, columns: columns_at })
   }
 
   plan
@@ -79,11 +79,10 @@ pub fn Plan.refuse_nested_columns(self, all_trades: [Trade]) {
 fn Plan.nested_columns(self, split_trades: [Trade]) -> (Size, Size)? {
   for fine in @split_count..@columns.size {
     for coarse in @split_count..@columns.size {
+      if fine == coarse { continue }
       is_crossed = @tables.has(Axes { rows: fine, columns: coarse })
         or @tables.has(Axes { rows: coarse, columns: fine })
-      if fine != coarse and not is_crossed and is_nested(split_trades, fine, coarse) {
-        return (fine, coarse)
-      }
+      if not is_crossed and is_nested(split_trades, fine, coarse) { return (fine, coarse) }
     }
   }
 

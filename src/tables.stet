@@ -1,5 +1,5 @@
 // Adds the trades up into tables, and finds the cells that those tables share.
-import ./cells { Cell, Policy }
+import ./cells { Cell, Coverage, Policy }
 import ./plans { Axes, Plan }
 import ./trades { Figure, Trade, total_label }
 
@@ -9,7 +9,15 @@ pub type Group {
   pub readonly cells: List<Cell>,  // each cell once, however many tables show it
   pub readonly tables: List<Table>,
   pub readonly sums: List<Sum>,
+  column_count: Size,  // how many columns its plan has
 }
+  // Each place in a table has the cell for its own labels, and there's only one such cell. So
+  // tables can't differ on whether it's hidden.
+  claim every table in @tables { table.is_laid_out(@cells, @column_count) }
+  claim every at, cell in @cells {
+    every earlier in @cells[..at] { earlier.coverage != cell.coverage }
+  }
+
   claim @sums == @tables.flat_map(table => table.sums())
 
   // The sums say just what the rows and columns of the tables do.
@@ -21,6 +29,7 @@ pub type Group {
 // The last row and the last column are the totals.
 pub type Table {
   pub readonly name: Text,  // safe to use in a file's name, and different for each table
+  pub readonly axes: Axes,
   pub readonly corner_label: Text,
   pub readonly row_labels: List<Text>,
   pub readonly column_labels: List<Text>,
@@ -31,6 +40,25 @@ pub type Table {
 
 // The cells in `parts` add up to the cell `total`.
 pub data Sum { parts: List<Size>, total: Size }
+
+spec fn Table.is_laid_out(self, cells: [Cell], column_count: Int) -> Bool {
+  every row, line in @grid {
+    every column, at in line {
+      cells.get(at) is some(cell)
+        and cell.coverage.size == column_count
+        and is_where_they_meet(cell.coverage, @axes, @row_labels[row], @column_labels[column])
+    }
+  }
+}
+
+// Whether it has this row's label and this column's, and is a total over everything else.
+spec fn is_where_they_meet(coverage: [Text], axes: Axes, row: Str, column: Str) -> Bool {
+  coverage.get(axes.rows) == row
+    and coverage.get(axes.columns) == column
+    and every at, label in coverage {
+      at == axes.rows or at == axes.columns or label == total_label
+    }
+}
 
 // `figures` has one figure for each of the group's cells.
 pub spec fn Sum.holds(self, figures: [Int]) -> Bool {
@@ -50,10 +78,6 @@ spec fn ends_with_total(line: [Size], figures: [Int]) -> Bool {
     and line[..line.size - 1].sum(at => figures.get(at) else 0) == (figures.get(total) else 0)
 }
 
-// What a cell covers, as the label that its trades have in each column that it isn't a total over.
-// It's sorted by column, so that it's the same in every table that shows the cell.
-type Coverage = List<(Size, Text)>
-
 // Each company's total in one cell.
 type Shares = Map<Text, Figure>
 
@@ -66,35 +90,66 @@ pub fn make_groups(all_trades: [Trade], plan: Plan, policy: Policy) -> List<Grou
 }
 
 fn make_group(split: [Text], group_trades: [Trade], plan: Plan, policy: Policy) -> Group {
-  var cells = List<Cell>(), tables = List<Table>(), positions = Map<Coverage, Size>()
+  labels = List.filled_by(plan.columns.size, column => labels_in(group_trades, column))
+  cells = make_cells(group_trades, labels, plan, policy)
+  tables = plan.tables.map(axes => make_table(split, axes, labels, plan, cells))
+  sums = tables.flat_map(table => table.sums())
+  Group { cells: cells.values(), tables, sums, column_count: plan.columns.size }
+}
+
+// `labels` has the labels for each of the plan's columns.
+fn make_cells(
+  group_trades: [Trade],
+  labels: [List<Text>],
+  plan: Plan,
+  policy: Policy,
+) -> Map<Coverage, Cell> {
+  claim every coverage, cell in result { cell.coverage == coverage }
+
+  var cells = Map<Coverage, Cell>()
   for axes in plan.tables {
-    row_labels = labels_in(group_trades, axes.rows)
-    column_labels = labels_in(group_trades, axes.columns)
     shares = tally(group_trades, axes)
-
-    var grid = List<List<Size>>()
-    for row in row_labels {
-      grid.push(column_labels.map(column => {
-        coverage = coverage_of(axes, row, column)
-        positions.get_or_insert_by(coverage, () => {
-          cell_shares = shares.get((row, column))?.values() else []
-          cells.push(Cell.new(cell_name(coverage, plan), cell_shares, policy))
-          cells.size - 1
-        })
-      }))
+    for row in labels[axes.rows] {
+      for column in labels[axes.columns] {
+        coverage = coverage_of(plan.columns.size, axes, row, column)
+        if cells.has(coverage) { continue }
+        cell_shares = shares.get((row, column))?.values() else []
+        cells[coverage] = Cell.new(cell_name(coverage, plan), coverage, cell_shares, policy)
+      }
     }
-
-    (row_name, column_name) = (plan.columns[axes.rows], plan.columns[axes.columns])
-    tables.push(Table {
-      name: (split + [row_name, column_name]).map(word => word.percent_encode()).join("+"),
-      corner_label: "{row_name} / {column_name}",
-      row_labels,
-      column_labels,
-      grid,
-    })
   }
 
-  Group.new(cells, tables)
+  cells
+}
+
+fn make_table(
+  split: [Text],
+  axes: Axes,
+  labels: [List<Text>],
+  plan: Plan,
+  cells: Map<Coverage, Cell>,
+) -> Table {
+  proved require every list in labels { list.last() == total_label }
+  proved require every coverage, cell in cells { cell.coverage == coverage }
+  claim result.axes == axes and result.is_laid_out(cells.values(), plan.columns.size)
+
+  (row_name, column_name) = (plan.columns[axes.rows], plan.columns[axes.columns])
+  (row_labels, column_labels) = (labels[axes.rows], labels[axes.columns])
+  grid = row_labels.map(row => column_labels.map(column => {
+    Size(
+      cells.position(coverage_of(plan.columns.size, axes, row, column))
+        else panic("every table's cells have been made")
+    )
+  }))
+
+  Table {
+    name: (split + [row_name, column_name]).map(word => word.percent_encode()).join("+"),
+    axes,
+    corner_label: "{row_name} / {column_name}",
+    row_labels,
+    column_labels,
+    grid,
+  }
 }
 
 fn labels_in(group_trades: [Trade], column: Size) -> List<Text> {
@@ -115,19 +170,22 @@ fn tally(group_trades: [Trade], axes: Axes) -> Map<(Text, Text), Shares> {
   shares
 }
 
-fn coverage_of(axes: Axes, row: Str, column: Str) -> Coverage {
-  both: Coverage = [(axes.rows, row), (axes.columns, column)]
-  both.filter(((_, label)) => label != total_label).sorted()
+fn coverage_of(column_count: Size, axes: Axes, row: Str, column: Str) -> Coverage {
+  claim result.size == column_count and is_where_they_meet(result, axes, row, column)
+
+  var coverage = List<Text>.filled(column_count, total_label)
+  coverage[axes.rows] = row
+  coverage[axes.columns] = column
+  coverage
 }
 
 fn cell_name(coverage: Coverage, plan: Plan) -> Text {
-  if coverage.is_empty() { return "the grand total" }
-  coverage.map(((column, label)) => "{plan.columns[column]}={label}").join(", ")
-}
+  var parts = List<Text>()
+  for column, label in coverage {
+    if label != total_label { parts.push("{plan.columns[column]}={label}") }
+  }
 
-fn Group.new(take cells: List<Cell>, take tables: List<Table>) -> Group {
-  sums = tables.flat_map(table => table.sums())
-  Group { cells, tables, sums }
+  if parts.is_empty() { "the grand total" } else { parts.join(", ") }
 }
 
 fn Table.sums(self) -> List<Sum> {
