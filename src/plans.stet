@@ -56,6 +56,11 @@ fn Plan.add_column(edit self, name: Str) -> Size {
 
 // Returns the trades for each copy of the tables, by the labels that say which copy it is.
 pub fn Plan.split(self, all_trades: [Trade]) -> Map<List<Text>, List<Trade>> {
+  claim every trade in all_trades { result.has(trade.labels[..@split_count]) }
+  claim every split, split_trades in result {
+    split_trades == all_trades.filter(trade => trade.labels.first_items(@split_count) == split)
+  }
+
   all_trades.group_by(trade => copy trade.labels[..@split_count])
 }
 

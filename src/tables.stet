@@ -1,11 +1,13 @@
 // Adds the trades up into tables, and finds the cells that those tables share.
 import ./cells { Cell, Coverage, Policy }
 import ./plans { Axes, Plan }
-import ./trades { Figure, Trade, total_label }
+import ./tallies { Tally, is_true_to }
+import ./trades { Trade, total_label }
 
 // Tables that are connected by shared cells. They all have the same grand total, so they're
 // released together or not at all. No trade is in two groups.
 pub type Group {
+  pub readonly split: List<Text>,  // the labels that its trades have in the columns of --each
   pub readonly cells: List<Cell>,  // each cell once, however many tables show it
   pub readonly tables: List<Table>,
   pub readonly sums: List<Sum>,
@@ -78,10 +80,13 @@ spec fn ends_with_total(line: [Size], figures: [Int]) -> Bool {
     and line[..line.size - 1].sum(at => figures.get(at) else 0) == (figures.get(total) else 0)
 }
 
-// Each company's total in one cell.
-type Shares = Map<Text, Figure>
-
 pub fn make_groups(all_trades: [Trade], plan: Plan, policy: Policy) -> List<Group> {
+  claim every group in result {
+    own_trades =
+      all_trades.filter(trade => trade.labels.first_items(plan.split_count) == group.split)
+    every cell in group.cells { is_true_to(cell, own_trades, policy) }
+  }
+
   trades_by_split = plan.split(all_trades)
   trades_by_split.keys().sorted().map(split => {
     group_trades = trades_by_split.get(split) else panic("the key is the map's own")
@@ -90,11 +95,14 @@ pub fn make_groups(all_trades: [Trade], plan: Plan, policy: Policy) -> List<Grou
 }
 
 fn make_group(split: [Text], group_trades: [Trade], plan: Plan, policy: Policy) -> Group {
+  claim result.split == split
+    and every cell in result.cells { is_true_to(cell, group_trades, policy) }
+
   labels = List.filled_by(plan.columns.size, column => labels_in(group_trades, column))
   cells = make_cells(group_trades, labels, plan, policy)
   tables = plan.tables.map(axes => make_table(split, axes, labels, plan, cells))
   sums = tables.flat_map(table => table.sums())
-  Group { cells: cells.values(), tables, sums, column_count: plan.columns.size }
+  Group { split, cells: cells.values(), tables, sums, column_count: plan.columns.size }
 }
 
 // `labels` has the labels for each of the plan's columns.
@@ -105,16 +113,16 @@ fn make_cells(
   policy: Policy,
 ) -> Map<Coverage, Cell> {
   claim every coverage, cell in result { cell.coverage == coverage }
+  claim every _, cell in result { is_true_to(cell, group_trades, policy) }
 
   var cells = Map<Coverage, Cell>()
   for axes in plan.tables {
-    shares = tally(group_trades, axes)
+    tally = Tally.new(group_trades, axes)
     for row in labels[axes.rows] {
       for column in labels[axes.columns] {
         coverage = coverage_of(plan.columns.size, axes, row, column)
         if cells.has(coverage) { continue }
-        cell_shares = shares.get((row, column))?.values() else []
-        cells[coverage] = Cell.new(cell_name(coverage, plan), coverage, cell_shares, policy)
+        cells[coverage] = tally.cell(cell_name(coverage, plan), coverage, policy)
       }
     }
   }
@@ -154,20 +162,6 @@ fn make_table(
 
 fn labels_in(group_trades: [Trade], column: Size) -> List<Text> {
   Set.of(group_trades.map(trade => trade.labels[column])).keys().sorted() + [total_label]
-}
-
-// Returns the shares in each cell that has any trade, by the labels of its row and its column.
-fn tally(group_trades: [Trade], axes: Axes) -> Map<(Text, Text), Shares> {
-  var shares = Map<(Text, Text), Shares>()
-  for trade in group_trades {
-    for row in [trade.labels[axes.rows][..], total_label] {
-      for column in [trade.labels[axes.columns][..], total_label] {
-        shares.get_or_insert((row, column), Map()).get_or_insert(trade.company, 0) += trade.value
-      }
-    }
-  }
-
-  shares
 }
 
 fn coverage_of(column_count: Size, axes: Axes, row: Str, column: Str) -> Coverage {

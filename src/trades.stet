@@ -15,7 +15,7 @@ pub data Trade {
   company: Text,
   value: Figure,
   labels: List<Text>,  // what the trade has in each of the columns that were asked for
-}
+} where labels.all(label => label != total_label)
 
 // Reads CSV that has the columns `company` and `value`, and those in `columns`. The values of the
 // trades that it returns add up to a Figure, so every total of them is one too.
