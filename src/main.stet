@@ -20,6 +20,11 @@ import ./trades
 // cover what a solver does, since it's another program.
 claim never uses files except [files.read, releases.reserve_folder, releases.save, solvers.run]
 
+// No tables are made from trades in which one column groups another.
+claim before tables.make_groups(all_trades, plan, _) {
+  Plan.refuse_nested_columns(plan, all_trades) returned _
+}
+
 // A solver is only reached by way of the function whose claims say what it's asked.
 claim never uses Solvers.ask except [checks.get_answer]
 

@@ -64,6 +64,37 @@ pub fn Plan.split(self, all_trades: [Trade]) -> Map<List<Text>, List<Trade>> {
   all_trades.group_by(trade => copy trade.labels[..@split_count])
 }
 
+// Whether a reader could add up labels of `fine` to get those of `coarse`, in a way that no table
+// shows to the checks.
+spec fn Plan.has_unchecked_grouping(self, split_trades: [Trade]) -> Bool {
+  any fine in @split_count..@columns.size {
+    any coarse in @split_count..@columns.size {
+      fine != coarse
+        and not any axes in @tables {
+          (axes.rows == fine and axes.columns == coarse)
+            or (axes.rows == coarse and axes.columns == fine)
+        }
+        and is_grouping(split_trades, fine, coarse)
+    }
+  }
+}
+
+spec fn is_grouping(split_trades: [Trade], fine: Int, coarse: Int) -> Bool {
+  every one in split_trades {
+    every other in split_trades {
+      if differ(one, other, coarse) { differ(one, other, fine) }
+    }
+  }
+    and any one in split_trades {
+      any other in split_trades { differ(one, other, coarse) }
+    }
+}
+
+// Whether both trades are more than 0, and have different labels in this column.
+spec fn differ(one: Trade, other: Trade, column: Int) -> Bool {
+  one.value > 0 and other.value > 0 and one.labels.get(column) != other.labels.get(column)
+}
+
 // Fails if one column groups another, as sectors do products, since a reader could then add up
 // cells of one table to get those of another. It's allowed where a table crosses the two, as that
 // table's zeros then show the grouping to the checks.
@@ -71,6 +102,8 @@ pub fn Plan.split(self, all_trades: [Trade]) -> Map<List<Text>, List<Trade>> {
 // One copy of the tables is enough to refuse them all, since a grouping that holds in one year is
 // likely to hold for most labels in the others.
 pub fn Plan.refuse_nested_columns(self, all_trades: [Trade]) {
+  claim fails == any _, split_trades in @split(all_trades) { @has_unchecked_grouping(split_trades) }
+
   for split, split_trades in @split(all_trades) {
     if @nested_columns(split_trades) is some((fine, coarse)) {
       link: LogLine =
@@ -82,6 +115,8 @@ pub fn Plan.refuse_nested_columns(self, all_trades: [Trade]) {
 
 // Returns a column and one that groups it, if no table crosses the two.
 fn Plan.nested_columns(self, split_trades: [Trade]) -> (Size, Size)? {
+  claim (result is not none) == @has_unchecked_grouping(split_trades)
+
   for fine in @split_count..@columns.size {
     for coarse in @split_count..@columns.size {
       if fine == coarse { continue }
@@ -98,12 +133,28 @@ fn Plan.nested_columns(self, split_trades: [Trade]) -> (Size, Size)? {
 // column that doesn't vary only repeats the totals, so it doesn't count. Nor does a trade of 0,
 // since the figures add up in the same way without it.
 fn is_nested(split_trades: [Trade], fine: Size, coarse: Size) -> Bool {
+  claim result == is_grouping(split_trades, fine, coarse)
+
   var parents = Map<Text, Text>()
-  for trade in split_trades {
+  for at, trade in split_trades {
+    invariant every seen in split_trades[..at] {
+      if seen.value > 0 {
+        seen.labels.get(fine) is some(label)
+          and parents.get(label) is some(parent)
+          and seen.labels.get(coarse) == parent
+      }
+    }
+
+    invariant every label, parent in parents {
+      any seen in split_trades[..at] {
+        seen.value > 0 and seen.labels.get(fine) == label and seen.labels.get(coarse) == parent
+      }
+    }
+
     if trade.value == 0 { continue }
     parent = trade.labels[coarse]
     if parents.get_or_insert(trade.labels[fine], parent) != parent { return false }
   }
 
-  Set.of(parents.values()).size > 1
+  parents.any((_, parent) => parent != parents.value_at(0))
 }
