@@ -133,6 +133,19 @@ test "nothing passes after the deadline" {
   expect run([harmless()], [:takes(1s)], time: 0s) == [late]
 }
 
+test "a long computation notices the deadline" {
+  expect give_way() succeeds
+  expect tasks.limit_waits(0s, give_way) fails :out_of_time
+}
+
+test "the deadline doesn't interrupt what's done with a group that has passed" {
+  limits = Limits { jobs: 1, solver_count: 1, timeout: 10s, deadline: Clock.monotonic() + 5s }
+  with Solvers = FakeSolvers { manners: [:takes(1s)] } {
+    expect check_groups([one()], limits, (_, outcome) => (summary(outcome), tasks.sleep(1m)))
+      == [(one_passed, :woke)]
+  }
+}
+
 test "whatever goes wrong, a group passes with the same cells hidden or is withheld" {
   results = simulate(() => run([one(), three()], [:takes(1s), :takes(2s)], jobs: 3, time: 30s))
   for index, expected in [one_passed, three_passed] {

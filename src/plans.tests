@@ -31,6 +31,34 @@ test "tables may form a chain or a star, but not a ring" {
   expect refusal(["a,b", "b,a"]).contains("other tables already link")
 }
 
+// Removes any table that has a column to itself, until none does. Only rings can be left.
+fn has_ring(take pairs: List<(Int, Int)>) -> Bool {
+  loop {
+    ends = pairs.flat_map(((rows, columns)) => [rows, columns])
+    loose = pairs.find_where(((rows, columns)) => {
+      ends.count(end => end == rows) == 1 or ends.count(end => end == columns) == 1
+    })
+
+    _ = pairs.remove(loose else return not pairs.is_empty())
+  }
+}
+
+test "of all sets of tables over five columns, just those with a ring are refused" {
+  for chosen in 1..1 << 10 {
+    var pairs = List<(Int, Int)>(), bit = 1
+    for rows in 0..5 {
+      for columns in 0..rows {
+        if (chosen & bit) != 0 { pairs.push((rows, columns)) }
+        bit *= 2
+      }
+    }
+
+    if chosen % 3 == 0 { pairs.reverse() }
+    tables = pairs.map(((rows, columns)) => "c{rows},c{columns}")
+    expect (refusal(tables) == "accepted") == not has_ring(pairs)
+  }
+}
+
 const nested = """
   company,year,sector,product,partner,value
   a,2025,food,tea,north,1
