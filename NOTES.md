@@ -9,9 +9,9 @@
   the whole margin. The alternative is to withhold its tables for good.
 - **What does a reader know?** We take SPEC.md's threat: every released figure, that rows and columns
   add up, and that figures are whole numbers. Since an empty cell is never hidden, a reader also knows
-  that each `x` is at least 1. A company also knows its own trade,
-  and could use it to work out a neighboring hidden figure. That isn't checked. Nor is what a reader
-  learns by comparing releases that were made from different trades or options.
+  that each `x` is at least 1. A company also knows its own trade, and could use it to work out a
+  neighboring hidden figure. That isn't checked. Nor is what a reader learns from which rectangles
+  were chosen, or by comparing releases that were made from different trades or options.
 - **Should tables with further links be allowed?** Checking rows and columns isn't enough for tables
   that form a ring (product by partner, partner by port and port by product), or for a column that
   groups another (sectors of products) when no table crosses the two. We refuse both. The grouping

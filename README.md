@@ -30,6 +30,9 @@ The report is for the office and not for the public, since it can name a sensiti
 | `--timeout` | 30s | How long a solver gets for one question |
 | `--deadline` | 10m | How long after the start it gives up on tables that haven't passed |
 
+An empty cell is never hidden, so readers know that each `x` is at least 1. Where the margin would
+reach below what that allows, the range has to go as low as it can instead.
+
 It exits with 0 if every table was released, 1 if any was withheld, 2 for a mistake in the command or
 the trades, and 3 if a table or the report couldn't be written.
 
@@ -55,24 +58,39 @@ A question holds no hidden figure, and an answer isn't trusted: both ends have t
 
 ## What's proved and what's tested
 
-Proved:
-- Given each company's total in a cell, the cell's figure is their exact sum. It's marked as sensitive
-  just when one company has the dominant share, and its margin is then at least the percentage asked.
+Proved, from the trades that were read to the text of each saved file:
+- A cell's figure is the exact sum of the trades that have its labels. It's marked as sensitive just
+  when one company has the dominant share of those, and its margin is then at least the percentage
+  asked.
+- Each place in a table has the one cell for its labels, so a cell that's hidden in one table is
+  hidden in all. An empty cell is never hidden.
 - Tables are saved from a finished audit, in which every sensitive cell of the connected tables is
-  hidden and in doubt. That is, there are other whole, non-negative figures that agree with every
-  published one and every sum, and that put the cell a margin lower, and others that put it a margin
-  higher. Each solver's answer is checked for that on every call, and it's proved that no cell passes
-  any other way, and that hiding more cells never undoes a pass.
-- A cell's entry is `x` if it's hidden and otherwise its exact figure, whichever table shows it.
+  hidden and in doubt. That is, there are other whole figures that agree with every published one,
+  have at least 1 in each hidden cell, and add up in every row and column of those tables. Some put
+  the cell a margin higher. Others put it a margin lower, or else as low as it could seem with every
+  cell hidden but the empty ones. Each solver's answer is checked for that on every call, and it's
+  proved that no cell passes any other way, and that hiding more cells never undoes a pass.
+- A saved file reads back as CSV with each entry under its own labels: `x` if the cell is hidden, and
+  otherwise its exact figure. The command writes no other file.
+- A question holds no hidden figure: tables that would look the same in print give the same question
+  about a cell, and a solver's input is just that question. It does show which cell is sensitive, and
+  a solver runs with your rights, so it could open the trades itself.
+- A solver's answer is only used if its call wasn't cut short, and connected tables only pass if the
+  clock is still before the deadline.
+- No tables are made if one column groups another for any one set of `--each` labels, unless a table
+  crosses the two.
 
-Only tested:
-- Reading the trades, adding them up by cell, finding the cells that tables share, listing the rows
-  and columns as sums, and laying the entries out as CSV.
-- That a late answer is thrown away, the limit on jobs, the deadline, and that a crash or a failing
-  disk leaves each table whole or missing. These run under simulated faults.
-- The solver that comes with it, and that the rectangles end up protecting every cell. They're chosen
+Those proofs say what's never released, and not that anything is. Only tested:
+- Reading the command line and the trades, refusing rings of tables, making every table that was asked
+  for with all its labels, and naming its file.
+- That a solver is cut short at its timeout, the limit on jobs, that tables which pass in time are
+  saved while others are stuck, the report, and that a crash or a failing disk leaves each table whole
+  or missing. These run on a simulated clock and under simulated faults.
+- That a question's equations are the right ones, the solver that comes with the command, and that the
+  rectangles end up protecting every cell, apart from the case of chains in NOTES.md. They're chosen
   greedily, so they may hide more cells than the fewest possible.
 - The whole command, by test/snoop.py, which tries to deduce the sensitive figures from the released
   files by another method. slow/large.sh does that at the largest size above.
 
-NOTES.md says what a reader is assumed to know, and which sets of tables are refused.
+Doubt is only proved for a reader who works from the rows, the columns and the empty cells. NOTES.md
+says what else a reader might know, and which sets of tables are refused.

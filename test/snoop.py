@@ -108,7 +108,8 @@ def check_year(trades, entries, margin_percent):
         limit = min(margin, values[edge] - 1)
         fall = movable(hidden, edge, tail, head, limit)
         if fall < limit:
-            assert fall == movable(with_trade, edge, tail, head, limit), f"{edge} can't be much lower"
+            most = movable(with_trade, edge, tail, head, limit)
+            assert fall == most, f"{edge} can't be much lower"
     return len(sensitive)
 
 
@@ -165,5 +166,5 @@ else:
 
     # With values as small as these, it matters that a hidden figure can't be 0.
     for seed in range(25, 37):
-        margin_percent = (15, 50, 100)[seed % 3]
-        check_release(seed, (60, 300)[seed % 2], 10, 8, margin_percent, (400, 99999)[seed // 2 % 2])
+        divisor = (400, 99999)[seed // 2 % 2]
+        check_release(seed, (60, 300)[seed % 2], 10, 8, (15, 50, 100)[seed % 3], divisor)
