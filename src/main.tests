@@ -139,6 +139,31 @@ test "four figures of 1 aren't given away by totals of 2" with scenarios {
   })
 }
 
+test "a figure is hidden if one company has it under two spellings" with scenarios {
+  (one, other) = each(("Acme Ltd", "Acme\u{a0}Ltd"), ("Acme Ltd", "Acme  Ltd"), ("IŞIK", "Işık"))
+  with_tool(() => {
+    write_file(
+      "trades.csv",
+      "company,a,b,value\n{one},tin,n,50\n{other},tin,n,50\nBolt,tea,n,50\nCole,tea,n,50\n",
+    )
+    expect run_command("release trades.csv --table a,b --out out").exit_code == 0
+    expect read_file("out/a+b.csv") == "a / b,n,Total\ntea,x,x\ntin,x,x\nTotal,200,200\n"
+  })
+}
+
+// As two rows, they would be each other's cover, and Acme's 170 would be the total less the tea.
+test "a figure isn't given away if its label has two spellings" with scenarios {
+  with_tool(() => {
+    write_file(
+      "trades.csv",
+      "company,a,b,value\nAcme,caf\u{e9},n,90\nAcme,cafe\u{301},n,80\n"
+        + "Bolt,tea,n,50\nCole,tea,n,50\n",
+    )
+    expect run_command("release trades.csv --table a,b --out out").exit_code == 0
+    expect read_file("out/a+b.csv") == "a / b,n,Total\ncaf\u{e9},x,x\ntea,x,x\nTotal,270,270\n"
+  })
+}
+
 test "a mistake in the command or the trades releases nothing" with scenarios {
   with_tool(() => {
     expect run_command("release none.csv --table a,b --out out")
