@@ -14,6 +14,80 @@ test "a company is the same whatever its case and the spaces around it" {
   expect trades[0].company == trades[1].company
 }
 
+// Ways to type a name differently that leave it looking the same.
+type Retyping =
+  | composed
+  | decomposed
+  | spaced(Space)  // with this before, between and after its words
+  | invisible(Invisible, after_words: Bool)
+
+type Space = Char where it is ' ' | '\t' | '\n' | '\u{a0}' | '\u{202f}' | '\u{3000}'
+type Invisible = Char where it is '\u{ad}' | '\u{200b}'..='\u{200f}' | '\u{2060}' | '\u{feff}'
+
+fn retyped(take name: Text, retypings: [Retyping]) -> Text {
+  for retyping in retypings {
+    name = match retyping {
+      :composed => unicode.nfc(name)
+      :decomposed => unicode.nfd(name)
+      :spaced(space) => "{space}{name.replace(" ", "{space}{space}")}{space}"
+      :invisible(mark, true) => "{name.replace(" ", "{mark} ")}{mark}"
+      :invisible(mark, false) => name.char_list().map(char => "{mark}{char}").join("")
+    }
+  }
+
+  name
+}
+
+type Retypings = List<Retyping> where it.size <= 4
+
+// Reads two trades, each of which has one of these as both its company and its label.
+fn read_pair(one: Str, other: Str) -> (Trade, Trade) {
+  lines =
+    [one, other].map(name => "\"{name.replace("\"", "\"\"")}\"").map(cell => "{cell},{cell},1\n")
+  trades = read("company,product,value\n{lines.join("")}", ["product"])
+  (trades[0], trades[1])
+}
+
+test "names that look the same are one company, and one label" (text: Text, retypings: Retypings) {
+  name = "Côte {text} 한국"
+  (one, other) = read_pair(name, retyped(name, retypings))
+  expect one == other and one.labels == [name]
+}
+
+test "a company is the same in capitals, in any language" {
+  for code in 0..0x1f000 {
+    letter = Char.of(u32(code)) else continue
+    if not unicode.is_upper(letter) and not unicode.is_lower(letter) { continue }
+    for recased in [unicode.upper("{letter}"), unicode.lower("{letter}")] {
+      (one, other) = read_pair("{letter}", recased)
+      expect one.company == other.company
+    }
+  }
+
+  // Turkish has capitals of its own, and Greek and French ones often lose their accents.
+  for (name, capitals) in [("ipek", "İPEK"), ("Οδός", "ΟΔΟΣ"), ("Société", "SOCIETE")] {
+    (one, other) = read_pair(name, capitals)
+    expect one.company == other.company and one.labels != other.labels
+  }
+}
+
+test "names that differ in a letter, a digit or a break between words stay apart" {
+  names = ["Acme", "Acne", "Acme 1", "Acme 12", "Acme 1 2", "Acme 1-2", "कल", "काल", "カス", "ガス"]
+  (at, other_at) = (each(0..names.size), each(0..names.size))
+  (one, other) = read_pair(names[at], names[other_at])
+  expect (one.company == other.company) == (at == other_at)
+  expect (one.labels == other.labels) == (at == other_at)
+}
+
+test "a name that looks blank, or a label that looks like Total, is refused" (
+  retypings: Retypings,
+) {
+  (blank, total) = (retyped(" ", retypings), retyped("Total", retypings))
+  expect refusal("company,product,value\n\"{blank}\",tea,1\n").ends_with("the company is blank")
+  expect refusal("company,product,value\na,\"{blank}\",1\n").ends_with("a label is blank")
+  expect refusal("company,product,value\na,\"{total}\",1\n").ends_with("the tables' own totals")
+}
+
 test "a value has to be a whole number in range" {
   value = each("", "-1", "1.5", "1e3", "1000000000000001", "99999999999999999999999")
   expect refusal("company,product,value\na,tea,{value}\n")
