@@ -51,8 +51,9 @@
 - The folder for `--out` has to be new or empty, and only one run can use it at a time.
 - Values are whole numbers that aren't negative, and add up to at most 10^15. One bad line refuses
   the whole file, and so does a file with no trades.
-- Companies' names are compared without regard to case or the spaces around them. Labels are trimmed,
-  keep their case, and can't be blank or "Total".
+- Names that differ only in their spacing, in invisible characters or in how an accent was typed are
+  the same company or label. Case and accents tell labels apart, but not companies.
+- A label is printed as it was first spelled, trimmed, and can't be blank or "Total".
 - Tables can't be broken down by `company` or `value`.
 - A table lists only the labels that its own trades have, sorted by their bytes. A label that a
   spreadsheet would run as a formula gets a `'` in front.

@@ -17,6 +17,9 @@ pub data Trade {
   labels: List<Text>,  // what the trade has in each of the columns that were asked for
 } where labels.all(label => label != total_label)
 
+// How each of a column's labels was first spelled, by its appearance.
+type Spellings = Map<Text, Text>
+
 // Reads CSV that has the columns `company` and `value`, and those in `columns`. The values of the
 // trades that it returns add up to a Figure, so every total of them is one too.
 pub fn read(text: Str, columns: [Text]) -> List<Trade> {
@@ -26,16 +29,19 @@ pub fn read(text: Str, columns: [Text]) -> List<Trade> {
   label_positions = columns.map(name => find_column(reader.names, name))
 
   var trades = List<Trade>(), total: Figure = 0
+  var spellings = List.filled(columns.size, Spellings())
   while reader.next() {
     value = read_value(reader.row[value_at], reader.line)
     total = Figure.of(total + value)
       else fail error.other("line {reader.line}: the values add up to more than 10^15")
 
-    // A company that was split by its spelling could dominate a figure without being noticed.
-    company = unicode.name_key(reader.row[company_at])
+    company = company_key(reader.row[company_at])
     if company.is_empty() { fail error.other("line {reader.line}: the company is blank") }
 
-    labels = label_positions.map(at => read_label(reader.row[at], reader.line))
+    labels = List.filled_by(columns.size, column => {
+      read_label(reader.row[label_positions[column]], reader.line, edit spellings[column])
+    })
+
     trades.push(Trade { company, value, labels })
   }
 
@@ -55,12 +61,36 @@ fn read_value(cell: Str, line: Int) -> Figure {
   fail error.other("line {line}: the value isn't a whole number from 0 to 10^15")
 }
 
-fn read_label(cell: Str, line: Int) -> Text {
-  label = unicode.trim(cell)
-  if label.is_empty() { fail error.other("line {line}: a label is blank") }
-  if label.equals_no_case_ascii(total_label) {
+// Two rows for one label could be hidden as each other's cover, and their sum would be given away.
+fn read_label(cell: Str, line: Int, edit spellings: Spellings) -> Text {
+  seen = appearance(cell)
+  if seen.is_empty() { fail error.other("line {line}: a label is blank") }
+  if seen.equals_no_case_ascii(total_label) {
     fail error.other("line {line}: the label Total is kept for the tables' own totals")
   }
 
-  label
+  spellings.get_or_insert(seen, unicode.trim(cell))
+}
+
+// A company that was split by its spelling could dominate a figure without being noticed, whereas
+// taking two for one only hides more. Accents are left out because capitals often lose them, and
+// going by way of capitals joins the Turkish ı and İ to i.
+fn company_key(name: Str) -> Text {
+  letters = unicode.nfkd(unicode.fold_full(unicode.upper(unicode.nfkd(name))))
+  appearance(without(letters, char => char is '\u{300}'..='\u{36f}'))
+}
+
+// The same for any two names that differ only in their spacing, in invisible characters, or in
+// whether an accented letter was typed as one character or two.
+fn appearance(name: Str) -> Text {
+  unicode.words(unicode.nfd(without(name, unicode.is_default_ignorable))).join(" ")
+}
+
+fn without(text: Str, is_dropped: fn(Char) -> Bool) -> Text {
+  var kept = ""
+  for char in text.chars {
+    if not is_dropped(char) { kept.push_char(char) }
+  }
+
+  kept
 }
