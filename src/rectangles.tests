@@ -1,7 +1,8 @@
+import tasks
 import ./plans { Plan }
 import ./samples { Layout, SmallTrade, SmallTrades }
 import ./simplex
-import ./trades
+import ./trades { Trade }
 
 // Checks and hides, one cell at a time, until every cell has passed or nothing more is proposed.
 fn protected(group: Group) -> Audit {
@@ -140,5 +141,29 @@ test "with no solver's help, it only stops once a cell is safe" (
   var audit = Audit.new(samples.small_group(small_trades, layout))
   for at in audit.pending() {
     expect is_safe_unaided(edit audit, at) or is_excused(audit, at, small_trades, layout)
+  }
+}
+
+// No other group hears from its solvers during a search, and the deadline isn't noticed. So its
+// work has to grow with the number of cells, and not with the ways to combine the tables.
+test "a search is quick, for every kind of cell in large tables" {
+  plan = Plan.new(each(Layout.all).tables.words().map(word => copy word), [])
+  var all_trades = List<Trade>()
+  for a in 0..100 {
+    for b in 0..100 {
+      numbers = [a, b, (a + b) % 100, (a + 2 * b) % 100]
+      labels = plan.columns.map(column => "{numbers[Int(column[0] - 'a')]}")
+      all_trades.push(Trade { company: "Acme", value: 9, labels })
+    }
+  }
+
+  group = tables.make_groups(all_trades, plan, samples.policy)[0]
+  (finder, audit) = (Finder.new(group), Audit.new(group))
+  for table in group.tables {
+    for (row, column) in [(0, 0), (0, 100), (100, 0), (100, 100)] {
+      at = table.grid[row][column]
+      limits = tasks.Limits { cpu: :total(2s) }
+      expect tasks.isolated(limits: limits, () => finder.cells_to_hide(audit, at)) == []
+    }
   }
 }
