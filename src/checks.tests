@@ -107,6 +107,10 @@ test "a solver that never finds a range doesn't keep the checks going" {
     == ["the solver found too narrow a range for a=0, b=0, and hiding more won't help"]
 }
 
+test "a spare takes over from a solver that never finds a range" {
+  expect run([one()], [:lazy, :takes(1s)]) == [one_passed]
+}
+
 test "the deadline stops a stuck group, and not the others" {
   start = Clock.monotonic()
   expect run([one(), three()], [:hangs_on(1)], time: 8s) == [late, three_passed]
