@@ -111,6 +111,16 @@ test "a spare takes over from a solver that never finds a range" {
   expect run([one()], [:lazy, :takes(1s)]) == [one_passed]
 }
 
+fn any_fault() -> Manner { each(:takes(1h), :hangs_on(4), :crashes, :lies, :lazy) }
+
+// The last group needs two small rectangles, so a solver that misses that has more cells hidden.
+test "one sound solver is enough, and gives the same tables as it would alone" {
+  groups = [one(), three(), samples.group_of(["100* 12 12 12 12", "60 60 60 60 60"])]
+  var manners = List.filled_by(each(1, 2), _ => any_fault())
+  manners.insert(each(0..=manners.size), :takes(1s))
+  expect run(groups, manners) == run(groups, [:takes(1s)])
+}
+
 test "the deadline stops a stuck group, and not the others" {
   start = Clock.monotonic()
   expect run([one(), three()], [:hangs_on(1)], time: 8s) == [late, three_passed]
