@@ -41,7 +41,8 @@
 - Tables count as connected if they share any cell, even just the grand total. So all the tables for
   one set of `--each` labels are connected, and no others are.
 - Connected tables are withheld once every solver has failed on one of their cells. Each gets one try
-  at a question, so to retry a solver, name it twice.
+  at a question, so to retry a solver, name it twice. If a range stays too narrow and hiding more
+  won't help, their checks start afresh without the first solver, and so on until none is left.
 - Tables with no sensitive cell go first, and never wait for a solver. The others start in order and
   share the jobs, so a solver that hangs can delay them until its timeout.
 - The same trades and options give the same tables, whatever the jobs and timing, as long as the

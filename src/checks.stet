@@ -82,24 +82,32 @@ fn protect(group: Group, limits: Limits) -> Cleared {
   claim if succeeds { result.audit.group == group }
 
   finder = Finder.new(group)
-  var audit = Audit.new(group)
+  var audit = Audit.new(group), first_solver: Size = 0
   loop {
-    check_pending(edit audit, limits)
+    check_pending(edit audit, limits, first_solver)
     if audit.cleared() is some(cleared) { return cleared }
-    if not hide_more(edit audit, finder) {
+    if hide_more(edit audit, finder) { continue }
+
+    // A range that's narrower than the true one still fits the tables, so only now does it put the
+    // solver in doubt. The next one starts afresh, since cells may have been hidden for nothing.
+    first_solver += 1
+    if first_solver >= limits.solver_count {
       fail Reason.too_narrow(group.cells[audit.pending()[0]].name)
     }
+
+    audit = Audit.new(group)
   }
 }
 
 // Each answer has two values for every hidden cell, so keeping a whole round's could take
 // gigabytes.
-fn check_pending(edit audit: Audit, limits: Limits) {
+fn check_pending(edit audit: Audit, limits: Limits, first_solver: Size) {
   claim audit.group == old audit.group
 
   pending = audit.pending()
   for batch in pending.chunks(limits.jobs * answers_per_job) {
-    answers = tasks.map(batch, max_tasks: limits.jobs, at => get_answer(audit, at, limits))
+    answers =
+      tasks.map(batch, max_tasks: limits.jobs, at => get_answer(audit, at, limits, first_solver))
     for index, at in batch {
       give_way()
       audit.record(at, answers[index])
@@ -128,8 +136,8 @@ fn give_way() {
   if not tasks.yield_now() { fail Reason.out_of_time }
 }
 
-// Tries each solver in turn, until one gives an answer that fits the tables.
-fn get_answer(audit: Audit, at: Size, limits: Limits) -> Answer {
+// Tries each solver in turn from `first_solver`, until one gives an answer that fits the tables.
+fn get_answer(audit: Audit, at: Size, limits: Limits, first_solver: Size) -> Answer {
   claim before Solvers.ask(_, question) { question == audit.question(at) }
 
   // An answer only counts if it came from a call that its timeout didn't interrupt.
@@ -141,7 +149,7 @@ fn get_answer(audit: Audit, at: Size, limits: Limits) -> Answer {
   }
 
   var failures = List<Text>()
-  for solver in 0..limits.solver_count {
+  for solver in first_solver..limits.solver_count {
     // The timeout starts once the solver has its permit, so waiting in line doesn't use it up.
     reply = semaphore.with_permit(Jobs, () => {
       ask_within(solver, audit.question(at), limits.timeout)
