@@ -75,17 +75,19 @@ Proved, from the trades that were read to the text of each saved file:
 - A question holds no hidden figure: tables that would look the same in print give the same question
   about a cell, and a solver's input is just that question. It does show which cell is sensitive, and
   a solver runs with your rights, so it could open the trades itself.
-- A solver's answer is only used if its call wasn't cut short, and connected tables only pass if the
-  clock is still before the deadline.
+- A solver's answer is only used if its call is reported to have ended in time, and the checks only
+  pass connected tables if the clock is still before the deadline that they were given.
 - No tables are made if one column groups another for any one set of `--each` labels, unless a table
   crosses the two.
 
 Those proofs say what's never released, and not that anything is. Only tested:
-- Reading the command line and the trades, refusing rings of tables, making every table that was asked
-  for with all its labels, and naming its file.
-- That a solver is cut short at its timeout, the limit on jobs, that tables which pass in time are
-  saved while others are stuck, the report, and that a crash or a failing disk leaves each table whole
-  or missing. These run on a simulated clock and under simulated faults.
+- Reading the command line and the trades, which includes telling whether two names are the same
+  company or label. Refusing rings of tables, making every table that was asked for with all its
+  labels, and naming its file.
+- That a solver is cut short at its timeout and reported as late, that the checks get your deadline,
+  that spares take over, the limit on jobs, that tables which pass in time are saved while others are
+  stuck, the report, and that a crash or a failing disk leaves each table whole or missing. These run
+  on a simulated clock and under simulated faults.
 - That a question's equations are the right ones, the solver that comes with the command, and that the
   rectangles end up protecting every cell, apart from the case of chains in NOTES.md. They're chosen
   greedily, so they may hide more cells than the fewest possible.
