@@ -17,10 +17,22 @@
   groups another (sectors of products) when no table crosses the two. We refuse both. The grouping
   is detected from the trades that aren't 0, for each set of `--each` labels. One that has it refuses
   the whole run, so a year with very few trades can do that by coincidence.
+- **Should such a coincidence refuse the whole run?** It's likely where `--each` has many labels: with
+  `--each partner`, one partner with three trades stops all 100. The alternative is to withhold just
+  that partner's tables, which would let a real grouping through wherever it has an exception.
 - **Should a partial grouping be refused too?** If one product has two sectors in every year, nothing
   is refused, though a reader who knows the other products' sectors could still add those up. The
   trades can't tell that from chance in a sparse table, so leave out one of the two tables, or cross
-  the two columns in its place.
+  the two columns in its place. The alternative is to have groupings declared on the command line.
+- **Should a sum of hidden cells be protected too?** Only cells are. If a row's two hidden cells are
+  both Acme's, their sum can be read off a total that Acme doesn't dominate. Protecting such sums
+  would hide more.
+- **Which names are the same?** "Acme Ltd" and "Acme Ltd." are two companies, so a figure that they
+  share is published. "Tin" and "tin" are two labels, so their sum can be given away. The alternative
+  is to ignore punctuation in companies and case in labels, which would merge codes that differ so.
+- **Should a solver that hangs lose its place?** It's tried first on every question, so each waits out
+  the timeout. With the default limits, that uses up the deadline after 80 questions, even if the
+  spare is sound. The alternative is to move it to the back after a timeout.
 - **Which outside solvers?** None is named, so a solver is any program that speaks the JSON in
   README.md, and one comes with the command.
 
@@ -58,4 +70,5 @@
 - Tables can't be broken down by `company` or `value`.
 - A table lists only the labels that its own trades have, sorted by their bytes. A label that a
   spreadsheet would run as a formula gets a `'` in front.
-- A file's name is its `--each` labels and its two columns, percent-encoded and joined by `+`.
+- A file's name is its `--each` labels and its two columns, percent-encoded and joined by `+`. If
+  that's too long for the disk, as some 40 Cyrillic letters are, the table is reported as unsaved.

@@ -21,6 +21,10 @@ hidden cells, and gets a line in the report:
 
 The report is for the office and not for the public, since it can name a sensitive cell.
 
+Give each company one name or number, since "Acme Ltd" and "Acme Limited" count as two. And publish
+only one run's tables for the same trades: other options can hide other cells, and the two side by
+side can give a figure away.
+
 | Option | Default | What it sets |
 |-|-|-|
 | `--dominance` | 70 | The percentage of a figure at which one company dominates it |
@@ -37,7 +41,8 @@ It exits with 0 if every table was released, 1 if any was withheld, 2 for a mist
 the trades, and 3 if a table or the report couldn't be written.
 
 On four cores, three years of 100 products by 50 partners take about 10 seconds. At 200 by 100, with
-15,000 sensitive cells, they take about 3 minutes and under 200 MB.
+15,000 sensitive cells, they take about 3 minutes and under 200 MB. The time grows steeply beyond
+that: one table of 1,000 by 50 didn't finish in 6 minutes. A margin of 80 or more can be as slow.
 
 ## Solvers
 
