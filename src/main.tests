@@ -204,6 +204,49 @@ test "a grouping that only one year has releases nothing" with scenarios {
   })
 }
 
+// Returns each of these trades twice, once as Bolt's and once as Cole's, so that neither dominates.
+fn in_pairs(lines: [Str]) -> Text { lines.map(line => "Bolt,{line}\nCole,{line}\n").join("") }
+
+const sector_header = "company,value,product,sector,partner\n"
+
+// Acme's hidden tin to North would be metal's 400 less copper's 300.
+test "a grouping with an exception releases nothing" with scenarios {
+  zero_trade: Str = each("", "Acme,0,salt,metal,North\n")
+  tin = "Acme,100,tin,metal,North\n" + in_pairs(["100,tin,metal,South"])
+  others = in_pairs([
+    "150,copper,metal,North", "200,copper,metal,South", "10,salt,food,North", "15,salt,food,South",
+    "10,salt,chemicals,North", "15,salt,chemicals,South",
+  ])
+
+  with_tool(() => {
+    write_file("trades.csv", sector_header + tin + others + zero_trade)
+    expect run_command(
+      "release trades.csv --table product,partner --table sector,partner --out out"
+    ) == refusal("product and sector are linked in a way that can't be checked")
+    expect read_file("out/product+partner.csv") is none
+  })
+}
+
+test "columns aren't linked if a trade joins the lots, or a table crosses them" with scenarios {
+  lots = sector_header + in_pairs([
+    "50,tin,metal,North", "100,tin,metal,South", "10,salt,food,North", "15,salt,chemicals,South",
+    "20,salt,chemicals,North",
+  ])
+
+  (joining_trades, rows, columns) =
+    each((in_pairs(["5,salt,metal,North"]), "sector", "partner"), ("", "product", "sector"))
+  with_tool(() => {
+    write_file("trades.csv", lots + joining_trades)
+    expect run_command(
+      "release trades.csv --table product,partner --table {rows},{columns} --out out"
+    )
+      == CommandResult {
+        stdout: "released product+partner.csv: 9 cells, 0 sensitive, 0 more hidden\n"
+          + "released {rows}+{columns}.csv: 12 cells, 0 sensitive, 0 more hidden\n",
+      }
+  })
+}
+
 test "a table that can't be saved is reported, and doesn't stop the others" with scenarios {
   with_tool(() => {
     write_file("trades.csv", "{records}\nAcme,{"1".repeat(300)},tea,north,Quay,0")
