@@ -64,35 +64,35 @@ pub fn Plan.split(self, all_trades: [Trade]) -> Map<List<Text>, List<Trade>> {
   all_trades.group_by(trade => copy trade.labels[..@split_count])
 }
 
-// Whether a reader could add up labels of `fine` to get those of `coarse`, in a way that no table
-// shows to the checks.
-spec fn Plan.has_unchecked_grouping(self, split_trades: [Trade]) -> Bool {
-  any fine in @split_count..@columns.size {
-    any coarse in @split_count..@columns.size {
-      fine != coarse
-        and not any axes in @tables {
-          (axes.rows == fine and axes.columns == coarse)
-            or (axes.rows == coarse and axes.columns == fine)
+// Whether the tables use both columns, no table crosses them, and these trades link them.
+spec fn Plan.is_link(self, split_trades: [Trade], first: Int, second: Int) -> Bool {
+  @split_count <= first < second < @columns.size
+    and not any axes in @tables {
+      (axes.rows == first and axes.columns == second)
+        or (axes.rows == second and axes.columns == first)
+    }
+    and any lot: [Trade] { divides(lot, split_trades, first, second) }
+}
+
+pub spec fn Plan.has_link(self, split_trades: [Trade]) -> Bool {
+  any first in 0..@columns.size {
+    any second in 0..@columns.size { @is_link(split_trades, first, second) }
+  }
+}
+
+// Whether the trades above 0 that are in `lot`, and those that aren't, make two lots that aren't
+// empty and share no label in either column.
+spec fn divides(lot: [Trade], split_trades: [Trade], first: Int, second: Int) -> Bool {
+  any one in split_trades { one.value > 0 and lot.has(one) }
+    and any other in split_trades { other.value > 0 and not lot.has(other) }
+    and every one in split_trades {
+      every other in split_trades {
+        if one.value > 0 and lot.has(one) and other.value > 0 and not lot.has(other) {
+          one.labels.get(first) != other.labels.get(first)
+            and one.labels.get(second) != other.labels.get(second)
         }
-        and is_grouping(split_trades, fine, coarse)
+      }
     }
-  }
-}
-
-spec fn is_grouping(split_trades: [Trade], fine: Int, coarse: Int) -> Bool {
-  every one in split_trades {
-    every other in split_trades {
-      if differ(one, other, coarse) { differ(one, other, fine) }
-    }
-  }
-    and any one in split_trades {
-      any other in split_trades { differ(one, other, coarse) }
-    }
-}
-
-// Whether both trades are more than 0, and have different labels in this column.
-spec fn differ(one: Trade, other: Trade, column: Int) -> Bool {
-  one.value > 0 and other.value > 0 and one.labels.get(column) != other.labels.get(column)
 }
 
 // Fails if one column groups another, as sectors do products, since a reader could then add up
@@ -102,7 +102,7 @@ spec fn differ(one: Trade, other: Trade, column: Int) -> Bool {
 // One copy of the tables is enough to refuse them all, since a grouping that holds in one year is
 // likely to hold for most labels in the others.
 pub fn Plan.refuse_nested_columns(self, all_trades: [Trade]) {
-  claim fails == any _, split_trades in @split(all_trades) { @has_unchecked_grouping(split_trades) }
+  claim fails == any _, split_trades in @split(all_trades) { @has_link(split_trades) }
 
   for split, split_trades in @split(all_trades) {
     if @nested_columns(split_trades) is some((fine, coarse)) {
@@ -115,7 +115,7 @@ pub fn Plan.refuse_nested_columns(self, all_trades: [Trade]) {
 
 // Returns a column and one that groups it, if no table crosses the two.
 fn Plan.nested_columns(self, split_trades: [Trade]) -> (Size, Size)? {
-  claim (result is not none) == @has_unchecked_grouping(split_trades)
+  claim (result is not none) == @has_link(split_trades)
 
   for fine in @split_count..@columns.size {
     for coarse in @split_count..@columns.size {
@@ -133,8 +133,6 @@ fn Plan.nested_columns(self, split_trades: [Trade]) -> (Size, Size)? {
 // column that doesn't vary only repeats the totals, so it doesn't count. Nor does a trade of 0,
 // since the figures add up in the same way without it.
 fn is_nested(split_trades: [Trade], fine: Size, coarse: Size) -> Bool {
-  claim result == is_grouping(split_trades, fine, coarse)
-
   var parents = Map<Text, Text>()
   for at, trade in split_trades {
     invariant every seen in split_trades[..at] {

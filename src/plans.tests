@@ -1,3 +1,5 @@
+import ./samples { Layout, SmallTrade, SmallTrades }
+
 fn refusal(tables: [Text], splits: [Text] = [], text: Str? = none) -> Text {
   {
     plan = Plan.new(tables, splits)
@@ -94,4 +96,38 @@ test "a trade of 0 doesn't break a grouping" {
 
 test "a column with one label groups nothing" {
   expect refusal(["a,b", "a,c"], [], "company,a,b,c,value\nx,1,1,1,5\nx,2,1,1,5") == "accepted"
+}
+
+// Tries every way to divide the pairs of labels that have trade, of which there are at most nine.
+fn can_be_divided(small_trades: [SmallTrade], first: Str, second: Str) -> Bool {
+  with_value = small_trades.filter(trade => trade.value > 0)
+  pairs = Set.of(with_value.map(trade => (trade.label(first), trade.label(second)))).keys()
+  for chosen in 1..(1 << pairs.size) - 1 {
+    var lots = [List<Text>(), List<Text>()]
+    for at, (one, other) in pairs { lots[(chosen >> at) & 1].extend([one, other]) }
+    if not lots[0].any(label => lots[1].has(label)) { return true }
+  }
+
+  false
+}
+
+test "just the trades that can be divided into two lots are refused" (
+  small_trades: SmallTrades,
+  layout: Layout,
+) {
+  tables = layout.tables.words().map(word => copy word)
+  names = Set.of(tables.flat_map(table => table.split(',').map(name => copy name))).keys()
+  var expected = List<Text>()
+  for at, first in names {
+    for second in names[at + 1..] {
+      if tables.has("{first},{second}") or tables.has("{second},{first}") { continue }
+      if can_be_divided(small_trades, first, second) {
+        expected.push("{first} and {second} are linked in a way that can't be checked")
+      }
+    }
+  }
+
+  lines = small_trades.map(t => "{t.company},{t.a},{t.b},{t.c},{t.d},{t.value}\n")
+  expect refusal(tables, [], "company,a,b,c,d,value\n{lines.join("")}")
+    == (expected.first() else "accepted")
 }
