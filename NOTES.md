@@ -12,18 +12,11 @@
   that each `x` is at least 1. A company also knows its own trade, and could use it to work out a
   neighboring hidden figure. That isn't checked. Nor is what a reader learns from which rectangles
   were chosen, or by comparing releases that were made from different trades or options.
-- **Should tables with further links be allowed?** Checking rows and columns isn't enough for tables
-  that form a ring (product by partner, partner by port and port by product), or for a column that
-  groups another (sectors of products) when no table crosses the two. We refuse both. The grouping
-  is detected from the trades that aren't 0, for each set of `--each` labels. One that has it refuses
-  the whole run, so a year with very few trades can do that by coincidence.
-- **Should such a coincidence refuse the whole run?** It's likely where `--each` has many labels: with
+- **Should rings of tables be allowed?** Checking rows and columns isn't enough for tables that form
+  a ring (product by partner, partner by port and port by product). We refuse them.
+- **Should a chance link refuse the whole run?** It's likely where `--each` has many labels: with
   `--each partner`, one partner with three trades stops all 100. The alternative is to withhold just
   that partner's tables, which would let a real grouping through wherever it has an exception.
-- **Should a partial grouping be refused too?** If one product has two sectors in every year, nothing
-  is refused, though a reader who knows the other products' sectors could still add those up. The
-  trades can't tell that from chance in a sparse table, so leave out one of the two tables, or cross
-  the two columns in its place. The alternative is to have groupings declared on the command line.
 - **Should a sum of hidden cells be protected too?** Only cells are. If a row's two hidden cells are
   both Acme's, their sum can be read off a total that Acme doesn't dominate. Protecting such sums
   would hide more.
@@ -45,6 +38,7 @@
 5. A solver that times out, fails or gives a wrong answer never makes a cell pass.
 6. Tables that pass by the deadline are released, whatever happens to tables that aren't connected
    to them, and no others are.
+7. No table is saved for a set of `--each` labels that has linked columns.
 
 ## Other rules
 - A cell with no trade is published as 0, and is never hidden, since readers tend to know it.

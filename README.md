@@ -25,6 +25,11 @@ Give each company one name or number, since "Acme Ltd" and "Acme Limited" count 
 only one run's tables for the same trades: other options can hide other cells, and the two side by
 side can give a figure away.
 
+Two columns that the tables use and no table crosses are *linked* in a set of `--each` labels if its
+trades above 0 can be divided into two lots that share no label in either column, as when some
+products make up some sectors. A reader could then add up cells of one table to get those of another,
+so the run is refused. Leave out one of the tables, or cross the two columns in its place.
+
 | Option | Default | What it sets |
 |-|-|-|
 | `--dominance` | 70 | The percentage of a figure at which one company dominates it |
@@ -82,8 +87,7 @@ Proved, from the trades that were read to the text of each saved file:
   a solver runs with your rights, so it could open the trades itself.
 - A solver's answer is only used if its call is reported to have ended in time, and the checks only
   pass connected tables if the clock is still before the deadline that they were given.
-- No tables are made if one column groups another for any one set of `--each` labels, unless a table
-  crosses the two.
+- No tables are made if any one set of `--each` labels has linked columns.
 
 Those proofs say what's never released, and not that anything is. Only tested:
 - Reading the command line and the trades, which includes telling whether two names are the same

@@ -199,7 +199,7 @@ test "a grouping that only one year has releases nothing" with scenarios {
     )
     expect run_command(
       "release trades.csv --each year --table product,partner --table sector,partner --out out"
-    ) == refusal("in 2024, each product has just one sector, a link that can't be checked")
+    ) == refusal("in 2024, product and sector are linked in a way that can't be checked")
     expect read_file("out/2024+product+partner.csv") is none
   })
 }

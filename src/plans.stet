@@ -5,6 +5,8 @@
 // since a cell could then pass its check and still be worked out.
 import error
 import graph
+import system
+import ./links { Link }
 import ./trades { Trade }
 
 // The two columns of the trades that a table is broken down by, as positions in `Plan.columns`.
@@ -71,7 +73,7 @@ spec fn Plan.is_link(self, split_trades: [Trade], first: Int, second: Int) -> Bo
       (axes.rows == first and axes.columns == second)
         or (axes.rows == second and axes.columns == first)
     }
-    and any lot: [Trade] { divides(lot, split_trades, first, second) }
+    and any lot: [Trade] { links.divides(lot, split_trades, first, second) }
 }
 
 pub spec fn Plan.has_link(self, split_trades: [Trade]) -> Bool {
@@ -80,79 +82,32 @@ pub spec fn Plan.has_link(self, split_trades: [Trade]) -> Bool {
   }
 }
 
-// Whether the trades above 0 that are in `lot`, and those that aren't, make two lots that aren't
-// empty and share no label in either column.
-spec fn divides(lot: [Trade], split_trades: [Trade], first: Int, second: Int) -> Bool {
-  any one in split_trades { one.value > 0 and lot.has(one) }
-    and any other in split_trades { other.value > 0 and not lot.has(other) }
-    and every one in split_trades {
-      every other in split_trades {
-        if one.value > 0 and lot.has(one) and other.value > 0 and not lot.has(other) {
-          one.labels.get(first) != other.labels.get(first)
-            and one.labels.get(second) != other.labels.get(second)
-        }
-      }
-    }
-}
-
-// Fails if one column groups another, as sectors do products, since a reader could then add up
-// cells of one table to get those of another. It's allowed where a table crosses the two, as that
-// table's zeros then show the grouping to the checks.
-//
-// One copy of the tables is enough to refuse them all, since a grouping that holds in one year is
-// likely to hold for most labels in the others.
-pub fn Plan.refuse_nested_columns(self, all_trades: [Trade]) {
+// Fails if any one copy of the tables has linked columns.
+pub fn Plan.refuse_links(self, all_trades: [Trade]) {
   claim fails == any _, split_trades in @split(all_trades) { @has_link(split_trades) }
 
   for split, split_trades in @split(all_trades) {
-    if @nested_columns(split_trades) is some((fine, coarse)) {
-      link: LogLine =
-        "each {@columns[fine]} has just one {@columns[coarse]}, a link that can't be checked"
-      fail error.other(if split.is_empty() { link } else { "in {split.join(" ")}, {link}" })
+    if @find_link(split_trades) is some(link) {
+      reason = system.unquoted_line(link.message())
+      fail error.other(if split.is_empty() { "{reason}" } else { "in {split.join(" ")}, {reason}" })
     }
   }
 }
 
-// Returns a column and one that groups it, if no table crosses the two.
-fn Plan.nested_columns(self, split_trades: [Trade]) -> (Size, Size)? {
+// Returns the first two columns that are linked. A table that crosses two columns shows any such
+// link to the checks, by its zeros.
+fn Plan.find_link(self, split_trades: [Trade]) -> Link? {
   claim (result is not none) == @has_link(split_trades)
 
-  for fine in @split_count..@columns.size {
-    for coarse in @split_count..@columns.size {
-      if fine == coarse { continue }
-      is_crossed = @tables.has(Axes { rows: fine, columns: coarse })
-        or @tables.has(Axes { rows: coarse, columns: fine })
-      if not is_crossed and is_nested(split_trades, fine, coarse) { return (fine, coarse) }
+  for first in @split_count..@columns.size {
+    for second in first + 1..@columns.size {
+      is_crossed = @tables.has(Axes { rows: first, columns: second })
+        or @tables.has(Axes { rows: second, columns: first })
+      if not is_crossed and links.can_divide(split_trades, first, second) {
+        return Link { first: @columns[first], second: @columns[second] }
+      }
     }
   }
 
   none
-}
-
-// Whether each label in column `fine` always comes with the same label in column `coarse`. A coarse
-// column that doesn't vary only repeats the totals, so it doesn't count. Nor does a trade of 0,
-// since the figures add up in the same way without it.
-fn is_nested(split_trades: [Trade], fine: Size, coarse: Size) -> Bool {
-  var parents = Map<Text, Text>()
-  for at, trade in split_trades {
-    invariant every seen in split_trades[..at] {
-      if seen.value > 0 {
-        seen.labels.get(fine) is some(label)
-          and parents.get(label) is some(parent)
-          and seen.labels.get(coarse) == parent
-      }
-    }
-
-    invariant every label, parent in parents {
-      any seen in split_trades[..at] {
-        seen.value > 0 and seen.labels.get(fine) == label and seen.labels.get(coarse) == parent
-      }
-    }
-
-    if trade.value == 0 { continue }
-    parent = trade.labels[coarse]
-    if parents.get_or_insert(trade.labels[fine], parent) != parent { return false }
-  }
-
-  parents.any((_, parent) => parent != parents.value_at(0))
 }

@@ -3,9 +3,7 @@ import ./samples { Layout, SmallTrade, SmallTrades }
 fn refusal(tables: [Text], splits: [Text] = [], text: Str? = none) -> Text {
   {
     plan = Plan.new(tables, splits)
-    if text is some(records) {
-      plan.refuse_nested_columns(trades.read(records, plan.columns))
-    }
+    if text is some(records) { plan.refuse_links(trades.read(records, plan.columns)) }
   } catch e {
     return "{e}"
   }
@@ -72,7 +70,7 @@ const nested = """
 
 test "a column that groups another is refused, unless a table crosses the two" {
   expect refusal(["sector,partner", "product,partner"], ["year"], nested)
-    == "in 2025, each product has just one sector, a link that can't be checked"
+    == "in 2025, sector and product are linked in a way that can't be checked"
   expect refusal(["sector,product", "product,partner"], ["year"], nested) == "accepted"
   expect refusal(["sector,partner", "product,partner"], [], nested) == "accepted"
 }
@@ -83,14 +81,14 @@ test "a grouping in one year is refused, whatever the other years have" {
   (header, some(lines)) = nested.cut('\n') else panic("there are trades")
   records = each("{header}\n{salt}{lines}", "{nested}\n{salt}")
   expect refusal(["sector,partner", "product,partner"], ["year"], records)
-    == "in 2025, each product has just one sector, a link that can't be checked"
+    == "in 2025, sector and product are linked in a way that can't be checked"
 }
 
 test "a trade of 0 doesn't break a grouping" {
   records = "company,sector,product,partner,value\na,food,tea,north,5\na,metal,tin,north,5\n"
   tables: List<Text> = ["product,partner", "sector,partner"]
   expect refusal(tables, [], "{records}a,metal,tea,north,0")
-    == "each product has just one sector, a link that can't be checked"
+    == "product and sector are linked in a way that can't be checked"
   expect refusal(tables, [], "{records}a,metal,tea,north,1") == "accepted"
 }
 

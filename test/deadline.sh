@@ -12,7 +12,7 @@ awk 'BEGIN {
   for (firm = 0; firm < 2; firm++) {
     print firm ",2026,1,0,0,0,500"
     for (a = 0; a < 200; a++) for (b = 0; b < 100; b++)
-      print firm ",2025," a "," b "," (a + b) % 200 "," (7 * a + 8 * b) % 100 ",500"
+      print firm ",2025," a "," b "," (a + b) % 200 "," (7 * a + 8 * b + firm) % 100 ",500"
   }
 }' > trades.csv
 

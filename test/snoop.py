@@ -113,11 +113,18 @@ def check_year(trades, entries, margin_percent):
     return len(sensitive)
 
 
-def has_grouping(trades):
-    """Whether each partner has just one port, or each port one partner, as few trades may."""
-    pairs = {(trade["partner"], trade["port"]) for trade in trades}
-    partners, ports = (len(set(labels)) for labels in zip(*pairs))
-    return len(pairs) == max(partners, ports) and min(partners, ports) > 1
+def joining_trades(trades):
+    """Returns trades to add so that no partners have some ports to themselves, as few trades may."""
+    lots = []
+    for trade in trades:
+        pair = {trade["partner"], trade["port"]}
+        apart = [lot for lot in lots if lot.isdisjoint(pair)]
+        lots = apart + [pair.union(*(lot for lot in lots if lot not in apart))]
+    port = trades[0]["port"]
+    return [
+        next(trade for trade in trades if trade["partner"] in lot) | {"port": port}
+        for lot in lots if port not in lot
+    ]
 
 
 def release(trades, folder, margin_percent):
@@ -145,14 +152,17 @@ def check_release(seed, trade_count, products, partners, margin_percent, divisor
         by_year[trade["year"]].append(trade)
 
     folder = f"out{seed}"
-    years = [year for year in by_year if not has_grouping(by_year[year])]
-    if len(years) < len(by_year):
-        assert release(trades, folder, margin_percent) == 2, "a grouping wasn't refused"
+    joining = {year: joining_trades(by_year[year]) for year in by_year}
+    if any(joining.values()):
+        assert release(trades, folder, margin_percent) == 2, "a link wasn't refused"
         assert not os.path.exists(folder)
-    assert release([t for t in trades if t["year"] in years], folder, margin_percent) == 0
+    for year in by_year:
+        by_year[year] += joining[year]
+        trades += joining[year]
+    assert release(trades, folder, margin_percent) == 0
 
     checked = sum(
-        check_year(by_year[year], released_entries(folder, year), margin_percent) for year in years
+        check_year(by_year[year], released_entries(folder, year), margin_percent) for year in by_year
     )
     assert checked > 0, "nothing was sensitive"
 
