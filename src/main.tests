@@ -247,6 +247,44 @@ test "columns aren't linked if a trade joins the lots, or a table crosses them" 
   })
 }
 
+const partner_header = "company,value,partner,product,year,port\n"
+
+const release_partners =
+  "release trades.csv --each partner --table product,year --table product,port --out out"
+
+const year_and_port = "year and port are linked in a way that can't be checked"
+
+fn linked_trades(partner: Str) -> Text {
+  in_pairs(["50,{partner},tin,2024,East", "40,{partner},tea,2025,West"])
+}
+
+fn unlinked_trades(partner: Str) -> Text {
+  linked_trades(partner) + in_pairs(["30,{partner},tin,2024,West"])
+}
+
+fn partner_report(status: Str, partner: Str, detail: Str) -> Text {
+  ["year", "port"].map(column => "{status} {partner}+product+{column}.csv: {detail}\n").join("")
+}
+
+const nothing_hidden = "9 cells, 0 sensitive, 0 more hidden"
+
+test "one partner with linked columns in three is withheld, but one in two is refused"
+    with scenarios {
+  with_tool(() => {
+    two_partners = partner_header + unlinked_trades("Arvel") + linked_trades("Brenna")
+    write_file("trades.csv", two_partners)
+    expect run_command(release_partners) == refusal("in Brenna, {year_and_port}")
+
+    write_file("trades.csv", two_partners + unlinked_trades("Corvia"))
+    expect run_command(release_partners) == CommandResult {
+      exit_code: 1,
+      stdout: partner_report("released", "Arvel", nothing_hidden)
+        + partner_report("withheld", "Brenna", year_and_port)
+        + partner_report("released", "Corvia", nothing_hidden),
+    }
+  })
+}
+
 test "a table that can't be saved is reported, and doesn't stop the others" with scenarios {
   with_tool(() => {
     write_file("trades.csv", "{records}\nAcme,{"1".repeat(300)},tea,north,Quay,0")
