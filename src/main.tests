@@ -285,6 +285,42 @@ test "one partner with linked columns in three is withheld, but one in two is re
   })
 }
 
+// A linked partner has a sensitive cell, so it would wait for the stuck solver if that were asked.
+// The file has the partners in the opposite order to the report's.
+test "whichever partners are linked, just those are withheld, unless they're half or more"
+    with scenarios {
+  is_linked = List.filled_by(each(1..=5), _ => each(false, true))
+  var lines = "", report = ""
+  for number, linked in is_linked {
+    partner = "p{number}"
+    if linked {
+      lines = linked_trades(partner) + "Acme,900,{partner},tin,2024,East\n" + lines
+      report += partner_report("withheld", partner, year_and_port)
+    } else {
+      lines = unlinked_trades(partner) + lines
+      report += partner_report("released", partner, nothing_hidden)
+    }
+  }
+
+  is_refused = is_linked.count(linked => linked) >= is_linked.count(linked => not linked)
+  with_tool(() => {
+    write_file("trades.csv", partner_header + lines)
+    start = Clock.monotonic()
+    expect run_command("{release_partners} --solver /bin/stuck") == match is_linked.find(true) {
+      some(first) if is_refused => refusal("in p{first}, {year_and_port}")
+      some(_) => CommandResult { exit_code: 1, stdout: report }
+      none => CommandResult { stdout: report }
+    }
+
+    expect Clock.monotonic() - start < 5s
+    for number, linked in is_linked {
+      for column in ["year", "port"] {
+        expect (read_file("out/p{number}+product+{column}.csv") is none) == (linked or is_refused)
+      }
+    }
+  })
+}
+
 test "a table that can't be saved is reported, and doesn't stop the others" with scenarios {
   with_tool(() => {
     write_file("trades.csv", "{records}\nAcme,{"1".repeat(300)},tea,north,Quay,0")
