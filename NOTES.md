@@ -14,9 +14,6 @@
   were chosen, or by comparing releases that were made from different trades or options.
 - **Should rings of tables be allowed?** Checking rows and columns isn't enough for tables that form
   a ring (product by partner, partner by port and port by product). We refuse them.
-- **Should a chance link refuse the whole run?** It's likely where `--each` has many labels: with
-  `--each partner`, one partner with three trades stops all 100. The alternative is to withhold just
-  that partner's tables, which would let a real grouping through wherever it has an exception.
 - **Should a sum of hidden cells be protected too?** Only cells are. If a row's two hidden cells are
   both Acme's, their sum can be read off a total that Acme doesn't dominate. Protecting such sums
   would hide more.
@@ -46,6 +43,9 @@
   the real floor, as with figures near 1 or a margin near 100, its tables are withheld.
 - Tables count as connected if they share any cell, even just the grand total. So all the tables for
   one set of `--each` labels are connected, and no others are.
+- A refusal for links names the first linked set in the report's order. Of several linked pairs of
+  columns, the first is given, in the order that `--table` names them. A set whose trades are all 0
+  counts as a set, and isn't linked.
 - Connected tables are withheld once every solver has failed on one of their cells. Each gets one try
   at a question, so to retry a solver, name it twice. If a range stays too narrow and hiding more
   won't help, their checks start afresh without the first solver, and so on until none is left.

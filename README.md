@@ -28,7 +28,9 @@ side can give a figure away.
 Two columns that the tables use and no table crosses are *linked* in a set of `--each` labels if its
 trades above 0 can be divided into two lots that share no label in either column, as when some
 products make up some sectors. A reader could then add up cells of one table to get those of another,
-so the run is refused. Leave out one of the tables, or cross the two columns in its place.
+so that set's tables are withheld. If at least half of the sets have linked columns, the whole run is
+refused. Without `--each`, the file is one set. To get past a link, leave out one of the tables, or
+cross the two columns in its place.
 
 | Option | Default | What it sets |
 |-|-|-|
@@ -87,7 +89,9 @@ Proved, from the trades that were read to the text of each saved file:
   a solver runs with your rights, so it could open the trades itself.
 - A solver's answer is only used if its call is reported to have ended in time, and the checks only
   pass connected tables if the clock is still before the deadline that they were given.
-- No tables are made if any one set of `--each` labels has linked columns.
+- No table is saved for a set of `--each` labels that has linked columns, and no solver is asked about
+  it. No other set is taken for linked, and links refuse the run just when half the sets or more have
+  them.
 
 Those proofs say what's never released, and not that anything is. Only tested:
 - Reading the command line and the trades, which includes telling whether two names are the same

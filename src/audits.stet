@@ -64,6 +64,7 @@ pub type Audit {
 
 // An audit that's finished. Tables can only be released from one of these.
 pub type Cleared { pub readonly audit: Audit }
+  claim @audit.group.link is none
   claim every at, cell in @audit.group.cells {
     if cell.is_sensitive() {
       @audit.is_hidden[at] and is_in_doubt(@audit.group, @audit.is_hidden, at)
@@ -114,13 +115,14 @@ pub fn Audit.pending(self) -> List<Size> {
 }
 
 pub fn Audit.cleared(self) -> Cleared? {
-  claim (result is not none) == every at, cell in @group.cells {
-    if cell.is_sensitive() { @has_passed[at] }
-  }
+  claim (result is not none)
+    == (@group.link is none and every at, cell in @group.cells {
+      if cell.is_sensitive() { @has_passed[at] }
+    })
 
   claim if result is some(cleared) { cleared.audit == self }
 
-  if @pending().is_empty() { Cleared { audit: self } } else { none }
+  if @group.link is none and @pending().is_empty() { Cleared { audit: self } } else { none }
 }
 
 // Asks about a hidden cell.

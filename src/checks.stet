@@ -6,6 +6,7 @@
 import semaphore
 import tasks
 import ./audits { Audit, Cleared }
+import ./links { Link }
 import ./questions { Answer, Question }
 import ./rectangles { Finder }
 import ./solvers { Solvers }
@@ -27,12 +28,14 @@ pub data Limits {
 pub type Outcome = passed(Cleared) | withheld(Reason)
 
 pub type Reason =
+  | linked(Link)
   | out_of_time
   | unanswered(cell: Text, failures: List<Text>)  // with what went wrong for each solver
   | too_narrow(cell: Text)
 
 pub fn Reason.message(self) -> Text {
   match self {
+    :linked(link) => link.message()
     :out_of_time => "the deadline came before its checks had passed"
     :unanswered(cell, failures) => "no answer for {cell}: {failures.join("; ")}"
     :too_narrow(cell) =>
@@ -63,13 +66,18 @@ pub fn check_groups<R: Owned, E>(
   in_order
 }
 
-fn needs_solver(group: Group) -> Bool { group.cells.any(cell => cell.is_sensitive()) }
+fn needs_solver(group: Group) -> Bool {
+  group.link is none and group.cells.any(cell => cell.is_sensitive())
+}
 
 fn check_group(group: Group, limits: Limits) -> Outcome {
   claim if result is :passed(cleared) {
     cleared.audit.group == group and last Clock.monotonic() returned now and now < limits.deadline
   }
 
+  claim if group.link is some(link) { result is :withheld(:linked(named)) and named == link }
+
+  if group.link is some(link) { return :withheld(:linked(link)) }
   time_left = limits.deadline - Clock.monotonic()
   cleared = tasks.limit_waits(time_left, () => protect(group, limits)) catch reason {
     return :withheld(reason)
@@ -79,6 +87,7 @@ fn check_group(group: Group, limits: Limits) -> Outcome {
 }
 
 fn protect(group: Group, limits: Limits) -> Cleared {
+  proved require group.link is none
   claim if succeeds { result.audit.group == group }
 
   finder = Finder.new(group)
@@ -102,6 +111,7 @@ fn protect(group: Group, limits: Limits) -> Cleared {
 // Each answer has two values for every hidden cell, so keeping a whole round's could take
 // gigabytes.
 fn check_pending(edit audit: Audit, limits: Limits, first_solver: Size) {
+  proved require audit.group.link is none
   claim audit.group == old audit.group
 
   pending = audit.pending()
@@ -138,6 +148,7 @@ fn give_way() {
 
 // Tries each solver in turn from `first_solver`, until one gives an answer that fits the tables.
 fn get_answer(audit: Audit, at: Size, limits: Limits, first_solver: Size) -> Answer {
+  proved require audit.group.link is none
   claim before Solvers.ask(_, question) { question == audit.question(at) }
 
   // An answer only counts if it came from a call that its timeout didn't interrupt.

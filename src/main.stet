@@ -20,9 +20,9 @@ import ./trades
 // cover what a solver does, since it's another program.
 claim never uses files except [files.read, releases.reserve_folder, releases.save, solvers.run]
 
-// No tables are made from trades that have linked columns.
+// No tables are made if half of the sets of --each labels have linked columns.
 claim before tables.make_groups(all_trades, plan, _) {
-  Plan.refuse_links(plan, all_trades) returned _
+  Plan.refuse_common_links(plan, all_trades) returned _
 }
 
 // A solver is only reached by way of the function whose claims say what it's asked.
@@ -92,7 +92,7 @@ fn release(trades_file: Path, options: Release) -> u8 {
 fn read_groups(trades_file: Path, options: Release) -> List<Group> {
   plan = Plan.new(options.tables, options.splits)
   all_trades = trades.read(io.read_text(trades_file), plan.columns)
-  plan.refuse_links(all_trades)
+  plan.refuse_common_links(all_trades)
   tables.make_groups(all_trades, plan, Policy {
     dominance: options.dominance,
     margin: options.margin,

@@ -1,8 +1,8 @@
 // Which tables to make.
 //
 // The checks assume that a reader can only work from the rows and columns of each table, and from
-// the cells that tables share. So a plan is refused if its tables are related in some further way,
-// since a cell could then pass its check and still be worked out.
+// the cells that tables share. So tables are refused or withheld if they're related in some further
+// way, since a cell could then pass its check and still be worked out.
 import error
 import graph
 import system
@@ -82,22 +82,29 @@ pub spec fn Plan.has_link(self, split_trades: [Trade]) -> Bool {
   }
 }
 
-// Fails if any one copy of the tables has linked columns.
-pub fn Plan.refuse_links(self, all_trades: [Trade]) {
+// Fails if at least half of the copies of the tables have linked columns. A few small copies can
+// have them by chance, but so many suggest a real grouping, whose exceptions hide it in the rest.
+pub fn Plan.refuse_common_links(self, all_trades: [Trade]) {
   spec sets = @split(all_trades).values()
   claim fails == (sets.size > 0 and 2 * sets.count(set => @has_link(set)) >= sets.size)
 
-  for split, split_trades in @split(all_trades) {
-    if @find_link(split_trades) is some(link) {
-      reason = system.unquoted_line(link.message())
-      fail error.other(if split.is_empty() { "{reason}" } else { "in {split.join(" ")}, {reason}" })
-    }
+  trades_by_split = @split(all_trades)
+  var linked = List<(List<Text>, Link)>()
+  for at, split_trades in trades_by_split.values() {
+    invariant linked.size == sets[..at].count(set => @has_link(set))
+
+    if @find_link(split_trades) is some(link) { linked.push((trades_by_split.key_at(at), link)) }
   }
+
+  if 2 * linked.size < trades_by_split.size { return }
+  (split, link) = linked.min_by(((labels, _)) => labels[..]) else return
+  reason = system.unquoted_line(link.message())
+  fail error.other(if split.is_empty() { "{reason}" } else { "in {split.join(" ")}, {reason}" })
 }
 
 // Returns the first two columns that are linked. A table that crosses two columns shows any such
 // link to the checks, by its zeros.
-fn Plan.find_link(self, split_trades: [Trade]) -> Link? {
+pub fn Plan.find_link(self, split_trades: [Trade]) -> Link? {
   claim (result is not none) == @has_link(split_trades)
 
   for first in @split_count..@columns.size {

@@ -3,7 +3,7 @@ import ./samples { Layout, SmallTrade, SmallTrades }
 fn refusal(tables: [Text], splits: [Text] = [], text: Str? = none) -> Text {
   {
     plan = Plan.new(tables, splits)
-    if text is some(records) { plan.refuse_links(trades.read(records, plan.columns)) }
+    if text is some(records) { plan.refuse_common_links(trades.read(records, plan.columns)) }
   } catch e {
     return "{e}"
   }
@@ -75,13 +75,21 @@ test "a column that groups another is refused, unless a table crosses the two" {
   expect refusal(["sector,partner", "product,partner"], [], nested) == "accepted"
 }
 
-test "a grouping in one year is refused, whatever the other years have" {
+test "a grouping in one year is found, whatever the other years have" {
   year = each(2024, 2027)
   salt = "a,{year},food,salt,north,1\na,{year},metal,salt,north,1\n"
   (header, some(lines)) = nested.cut('\n') else panic("there are trades")
   records = each("{header}\n{salt}{lines}", "{nested}\n{salt}")
-  expect refusal(["sector,partner", "product,partner"], ["year"], records)
-    == "in 2025, sector and product are linked in a way that can't be checked"
+  plan = Plan.new(["sector,partner", "product,partner"], ["year"])
+  for split, split_trades in plan.split(trades.read(records, plan.columns)) {
+    expected: Link? = if split[0] == "2025" {
+      Link { first: "sector", second: "product" }
+    } else {
+      none
+    }
+
+    expect plan.find_link(split_trades) == expected
+  }
 }
 
 test "a trade of 0 doesn't break a grouping" {

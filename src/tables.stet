@@ -1,5 +1,6 @@
 // Adds the trades up into tables, and finds the cells that those tables share.
 import ./cells { Cell, Coverage, Policy }
+import ./links { Link }
 import ./plans { Axes, Plan }
 import ./tallies { Tally, is_true_to }
 import ./trades { Trade, total_label }
@@ -8,6 +9,7 @@ import ./trades { Trade, total_label }
 // released together or not at all. No trade is in two groups.
 pub type Group {
   pub readonly split: List<Text>,  // the labels that its trades have in the columns of --each
+  pub readonly link: Link?,        // a link between columns, which bars its release
   pub readonly cells: List<Cell>,  // each cell once, however many tables show it
   pub readonly tables: List<Table>,
   pub readonly sums: List<Sum>,
@@ -85,6 +87,7 @@ pub fn make_groups(all_trades: [Trade], plan: Plan, policy: Policy) -> List<Grou
     own_trades =
       all_trades.filter(trade => trade.labels.first_items(plan.split_count) == group.split)
     every cell in group.cells { is_true_to(cell, own_trades, policy) }
+      and (group.link is not none) == plan.has_link(own_trades)
   }
 
   trades_by_split = plan.split(all_trades)
@@ -97,12 +100,14 @@ pub fn make_groups(all_trades: [Trade], plan: Plan, policy: Policy) -> List<Grou
 fn make_group(split: [Text], group_trades: [Trade], plan: Plan, policy: Policy) -> Group {
   claim result.split == split
     and every cell in result.cells { is_true_to(cell, group_trades, policy) }
+  claim (result.link is not none) == plan.has_link(group_trades)
 
   labels = List.filled_by(plan.columns.size, column => labels_in(group_trades, column))
   cells = make_cells(group_trades, labels, plan, policy)
   tables = plan.tables.map(axes => make_table(split, axes, labels, plan, cells))
   sums = tables.flat_map(table => table.sums())
-  Group { split, cells: cells.values(), tables, sums, column_count: plan.columns.size }
+  link = plan.find_link(group_trades)
+  Group { split, link, cells: cells.values(), tables, sums, column_count: plan.columns.size }
 }
 
 // `labels` has the labels for each of the plan's columns.

@@ -153,9 +153,14 @@ def check_release(seed, trade_count, products, partners, margin_percent, divisor
 
     folder = f"out{seed}"
     joining = {year: joining_trades(by_year[year]) for year in by_year}
-    if any(joining.values()):
-        assert release(trades, folder, margin_percent) == 2, "a link wasn't refused"
+    unlinked = {year for year in by_year if not joining[year]}
+    if len(unlinked) * 2 <= len(by_year):
+        assert release(trades, folder, margin_percent) == 2, "common links weren't refused"
         assert not os.path.exists(folder)
+    elif len(unlinked) < len(by_year):
+        assert release(trades, f"partial{seed}", margin_percent) == 1, "a link wasn't withheld"
+        assert {name[:4] for name in os.listdir(f"partial{seed}")} == unlinked
+
     for year in by_year:
         by_year[year] += joining[year]
         trades += joining[year]
