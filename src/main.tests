@@ -38,9 +38,13 @@ const report_for_2025 = """
 
   """
 
-// The programs that the command may start. Any but these two is the command itself.
+// The programs that the command may start. Any but these three is the command itself.
 fn other_program(name: Str) -> u8 {
   if name.ends_with("broken") { return 7 }
+  if name.ends_with("sound") {
+    return solve() catch _ { 1 }
+  }
+
   if name.ends_with("stuck") {
     _ = tasks.sleep(24h)
     return 0
@@ -91,6 +95,16 @@ test "tables are withheld if every solver times out or fails" with scenarios {
     )
 
     expect saved_tables() == [true, true, false, false]
+  })
+}
+
+test "a solver that hangs doesn't use up a sound spare's time" with scenarios {
+  with_tool(() => {
+    write_file("trades.csv", run_command("invent").stdout)
+    result = run_command(
+      "{release_all} --solver /bin/stuck --solver /bin/sound --timeout 300ms --deadline 6s"
+    )
+    expect result.exit_code == 0 and result.stdout.count("released ") == 6
   })
 }
 

@@ -51,6 +51,11 @@ expect_text out 'solver 1 timed out'
 expect_exit 1 release --out deadline --solver ./stuck --deadline 1s
 expect_text out 'the deadline came'
 [ -z "$(ls -A timeout)$(ls -A deadline)" ]
+
+# It's only waited for once, and not on each of some hundred questions.
+expect_exit 0 release --out overtaken --solver ./stuck --solver ./honest --timeout 2s --deadline 20s
+diff -r one overtaken
+
 [ -s children ]
 for child in $(cat children); do
   if kill -0 "$child" 2> /dev/null; then
