@@ -4,7 +4,8 @@ import ./simplex
 
 type Manner =
   | takes(Duration)
-  | hangs_on(unknowns: Int)  // and takes a second over any other question
+  | hangs_on(unknowns: Int)     // and takes a second over any other question
+  | hangs_until(MonotonicTime)  // and takes a second over any question that comes later
   | crashes
   | lies  // says that the target could be anything
   | lazy  // gives one true solution for both ends
@@ -29,6 +30,7 @@ FakeSolvers is Solvers {
     match @manners[solver] {
       :takes(duration) => time = duration
       :hangs_on(unknowns) => if question.unknowns == unknowns { time = 24h }
+      :hangs_until(end) => if Clock.monotonic() < end { time = 24h }
       :crashes => return :failed("crashed")
       :lies => {
         answer.lowest[question.target] = 0
@@ -119,6 +121,37 @@ test "one sound solver is enough, and gives the same tables as it would alone" {
   var manners = List.filled_by(each(1, 2), _ => any_fault())
   manners.insert(each(0..=manners.size), :takes(1s))
   expect run(groups, manners) == run(groups, [:takes(1s)])
+}
+
+fn times_asked(solver: Size) -> Int { Solvers.ask.calls.count(call => call.args.solver == solver) }
+
+test "a solver that hangs only gets the questions that start before its first timeout" {
+  (jobs, hanging_count) = (each(1, 2, 5), each(1, 2))
+  groups = List.filled(each(1, 4), three())
+  var manners = List<Manner>.filled(hanging_count, :takes(1h))
+  sound = each(0..=hanging_count)
+  manners.insert(sound, :takes(1s))
+  expect run(groups, manners, jobs).all(text => text == three_passed)
+  for solver in 0..manners.size {
+    if solver < sound { expect 1 <= times_asked(solver) <= jobs }
+    if solver > sound { expect times_asked(solver) == 0 }
+  }
+}
+
+test "a solver that has timed out is still enough, if the others are no use" {
+  groups = [one(), three()]
+  var manners = List.filled_by(each(1, 2), _ => any_fault())
+  manners.insert(0, :hangs_until(Clock.monotonic() + 0.5s))
+
+  // With one job, only the first question finds it hanging. Some other solver has to answer that.
+  manners.push(:lazy)
+  expect run(groups, manners, jobs: 1) == [one_passed, three_passed]
+}
+
+test "the report numbers the solvers as they were given, whichever is tried first" {
+  expected = "no answer for a=0, b=0: solver 1 timed out; solver 2 crashed"
+  expect run([one(), one(), one()], [:takes(1h), :crashes], jobs: 1)
+    == List<Text>.filled(3, expected)
 }
 
 test "the deadline stops a stuck group, and not the others" {
