@@ -20,9 +20,6 @@
 - **Which names are the same?** "Acme Ltd" and "Acme Ltd." are two companies, so a figure that they
   share is published. "Tin" and "tin" are two labels, so their sum can be given away. The alternative
   is to ignore punctuation in companies and case in labels, which would merge codes that differ so.
-- **Should a solver that hangs lose its place?** It's tried first on every question, so each waits out
-  the timeout. With the default limits, that uses up the deadline after 80 questions, even if the
-  spare is sound. The alternative is to move it to the back after a timeout.
 - **Which outside solvers?** None is named, so a solver is any program that speaks the JSON in
   README.md, and one comes with the command.
 
@@ -32,7 +29,8 @@
 3. A cell that's hidden in one table is hidden in all.
 4. A table is released only when every sensitive cell connected to it has passed its check, so
    nobody can narrow such a cell down from the released rows and columns.
-5. A solver that times out, fails or gives a wrong answer never makes a cell pass.
+5. A solver that times out, fails or gives a wrong answer never makes a cell pass. One sound solver
+   is enough, wherever it stands.
 6. Tables that pass by the deadline are released, whatever happens to tables that aren't connected
    to them, and no others are.
 7. No table is saved for a set of `--each` labels that has linked columns.
@@ -48,7 +46,11 @@
   counts as a set, and isn't linked.
 - Connected tables are withheld once every solver has failed on one of their cells. Each gets one try
   at a question, so to retry a solver, name it twice. If a range stays too narrow and hiding more
-  won't help, their checks start afresh without the first solver, and so on until none is left.
+  won't help, their checks start afresh without the first solver that replied in time about that
+  cell, and so on until none is left.
+- Each time that a solver times out, it goes behind all the others for the rest of the run, in every
+  set, and also for questions that are already waiting for a job. It's still tried when the others
+  fail or their ranges stay too narrow. The report numbers and lists solvers as the command line does.
 - Tables with no sensitive cell go first, and never wait for a solver. The others start in order and
   share the jobs, so a solver that hangs can delay them until its timeout.
 - The same trades and options give the same tables, whatever the jobs and timing, as long as the

@@ -36,7 +36,7 @@ cross the two columns in its place.
 |-|-|-|
 | `--dominance` | 70 | The percentage of a figure at which one company dominates it |
 | `--margin` | 15 | How many percent the deduced range has to reach below and above such a figure |
-| `--solver` | its own | A solver program. Repeat it for spares, which are tried in order |
+| `--solver` | its own | A solver program. Repeat it for spares, which are tried in order. One that times out goes to the back |
 | `--jobs` | 4 | How many solvers run at once |
 | `--timeout` | 30s | How long a solver gets for one question |
 | `--deadline` | 10m | How long after the start it gives up on tables that haven't passed |
@@ -98,7 +98,7 @@ Those proofs say what's never released, and not that anything is. Only tested:
   company or label. Refusing rings of tables, making every table that was asked for with all its
   labels, and naming its file.
 - That a solver is cut short at its timeout and reported as late, that the checks get your deadline,
-  that spares take over, the limit on jobs, that tables which pass in time are saved while others are
+  that spares take over and in what order, the limit on jobs, that tables which pass in time are saved while others are
   stuck, the report, and that a crash or a failing disk leaves each table whole or missing. These run
   on a simulated clock and under simulated faults.
 - That a question's equations are the right ones, the solver that comes with the command, and that the

@@ -18,6 +18,23 @@ const answers_per_job = 32
 // A permit for each solver that may run at once, in any group.
 shared port Jobs = semaphore.Semaphore
 
+// The order in which every group tries the solvers.
+shared port Lineup = SolverOrder { first_except, move_to_back }
+
+type SolverOrder { solvers: List<Size> }
+
+fn SolverOrder.first_except(self, others: [Size]) -> Size? {
+  @solvers.first_where(solver => not others.has(solver))
+}
+
+fn SolverOrder.move_to_back(edit self, solver: Size) { @solvers.sort_by(each => each == solver) }
+
+type Reply = tasks.Within<Solvers.ask>
+
+// The suspect is the first solver that replied in time, with this answer or with a failure. So if
+// the answer proves too narrow, the suspect is faulty, and not just slow.
+type Answered { answer: Answer, suspect: Size }
+
 pub data Limits {
   jobs: Size,
   solver_count: Size,
@@ -53,7 +70,8 @@ pub fn check_groups<R: Owned, E>(
   // A group that needs no solver goes first, so that it never waits behind one whose solver hangs.
   order =
     List.filled_by(groups.size, index => index).sorted_by(index => needs_solver(groups[index]))
-  var results = with Jobs = semaphore.Semaphore.new(limits.jobs) {
+  solvers = List<Size>.filled_by(limits.solver_count, solver => solver)
+  var results = with Jobs = semaphore.Semaphore.new(limits.jobs), Lineup = SolverOrder { solvers } {
     // If every group started at once, they might all be nearly done at the deadline.
     tasks.map(order, max_tasks: limits.jobs, index => {
       (index, finish(groups[index], check_group(groups[index], limits)))
@@ -91,16 +109,16 @@ fn protect(group: Group, limits: Limits) -> Cleared {
   claim if succeeds { result.audit.group == group }
 
   finder = Finder.new(group)
-  var audit = Audit.new(group), first_solver: Size = 0
+  var audit = Audit.new(group), set_aside = List<Size>()
   loop {
-    check_pending(edit audit, limits, first_solver)
+    suspects = check_pending(edit audit, limits, set_aside)
     if audit.cleared() is some(cleared) { return cleared }
     if hide_more(edit audit, finder) { continue }
 
-    // A range that's narrower than the true one still fits the tables, so only now does it put the
-    // solver in doubt. The next one starts afresh, since cells may have been hidden for nothing.
-    first_solver += 1
-    if first_solver >= limits.solver_count {
+    // A range that's narrower than the true one still fits the tables, so only now does it put a
+    // solver in doubt. The others start afresh, since cells may have been hidden for nothing.
+    set_aside.push(suspects[0])
+    if set_aside.size >= limits.solver_count {
       fail Reason.too_narrow(group.cells[audit.pending()[0]].name)
     }
 
@@ -108,21 +126,27 @@ fn protect(group: Group, limits: Limits) -> Cleared {
   }
 }
 
+// Returns the suspect for each cell that doesn't pass.
+//
 // Each answer has two values for every hidden cell, so keeping a whole round's could take
 // gigabytes.
-fn check_pending(edit audit: Audit, limits: Limits, first_solver: Size) {
+fn check_pending(edit audit: Audit, limits: Limits, set_aside: [Size]) -> List<Size> {
   proved require audit.group.link is none
   claim audit.group == old audit.group
 
   pending = audit.pending()
+  var suspects = List<Size>()
   for batch in pending.chunks(limits.jobs * answers_per_job) {
     answers =
-      tasks.map(batch, max_tasks: limits.jobs, at => get_answer(audit, at, limits, first_solver))
+      tasks.map(batch, max_tasks: limits.jobs, at => get_answer(audit, at, limits, set_aside))
     for index, at in batch {
       give_way()
-      audit.record(at, answers[index])
+      audit.record(at, answers[index].answer)
+      if not audit.has_passed[at] { suspects.push(answers[index].suspect) }
     }
   }
+
+  suspects
 }
 
 // Hides a pattern around each cell that hasn't passed, and returns whether anything new was hidden.
@@ -146,8 +170,8 @@ fn give_way() {
   if not tasks.yield_now() { fail Reason.out_of_time }
 }
 
-// Tries each solver in turn from `first_solver`, until one gives an answer that fits the tables.
-fn get_answer(audit: Audit, at: Size, limits: Limits, first_solver: Size) -> Answer {
+// Tries each solver that isn't set aside, until one gives an answer that fits the tables.
+fn get_answer(audit: Audit, at: Size, limits: Limits, set_aside: [Size]) -> Answered {
   proved require audit.group.link is none
   claim before Solvers.ask(_, question) { question == audit.question(at) }
 
@@ -156,33 +180,50 @@ fn get_answer(audit: Audit, at: Size, limits: Limits, first_solver: Size) -> Ans
     last ask_within(_, _, timeout) returned reply
       and timeout == limits.timeout
       and reply is :whole(:answered(answer))
-      and answer == result
+      and answer == result.answer
   }
 
-  var failures = List<Text>()
-  for solver in first_solver..limits.solver_count {
-    // The timeout starts once the solver has its permit, so waiting in line doesn't use it up.
-    reply = semaphore.with_permit(Jobs, () => {
-      ask_within(solver, audit.question(at), limits.timeout)
+  var failures = Map<Size, Text>(), suspect: Size? = none
+  while set_aside.size + failures.size < limits.solver_count {
+    // Only once there's a job is the solver chosen, since another may have timed out meanwhile.
+    // That's also when its timeout starts, so waiting in line doesn't use it up.
+    (solver, reply) = semaphore.with_permit(Jobs, () => {
+      ask_next(set_aside + failures.keys(), audit.question(at), limits.timeout)
     }) catch _ {
       fail Reason.out_of_time
     }
 
     if tasks.is_canceled() { fail Reason.out_of_time }
-    failure: Text = match reply {
-      :whole(:answered(answer)) if audit.accepts(answer) => return answer
+    failures[solver] = match reply {
+      :whole(:answered(answer)) if audit.accepts(answer) => return Answered {
+        answer,
+        suspect: suspect else solver,
+      }
       :whole(:answered(_)) => "gave figures that don't fit the tables"
       :whole(:failed(why)) => why
       :whole(:malformed) => "broke down"
       :whole(:timed_out | :canceled) | :cut_short(_) => "timed out"
     }
 
-    failures.push("solver {solver + 1} {failure}")
+    if not is_late(reply) { suspect = suspect else solver }
   }
 
-  fail Reason.unanswered(audit.group.cells[at].name, failures)
+  lines = failures.keys().sorted().map(solver => "solver {solver + 1} {failures[solver]}")
+  fail Reason.unanswered(audit.group.cells[at].name, lines)
 }
 
-fn ask_within(solver: Size, question: Question, timeout: Duration) -> tasks.Within<Solvers.ask> {
+// Asks the first solver in the lineup that isn't among `others`, and says which that was.
+fn ask_next(others: [Size], question: Question, timeout: Duration) -> (Size, Reply) {
+  solver = Lineup.first_except(others) else panic("a solver is left to try")
+  reply = ask_within(solver, question, timeout)
+
+  // A call that's stopped because its group has given up says nothing about the solver.
+  if is_late(reply) and not tasks.is_canceled() { Lineup.move_to_back(solver) }
+  (solver, reply)
+}
+
+fn is_late(reply: Reply) -> Bool { reply is :whole(:timed_out | :canceled) | :cut_short(_) }
+
+fn ask_within(solver: Size, question: Question, timeout: Duration) -> Reply {
   tasks.within(timeout, () => Solvers.ask(solver, question))
 }

@@ -148,6 +148,15 @@ test "a solver that has timed out is still enough, if the others are no use" {
   expect run(groups, manners, jobs: 1) == [one_passed, three_passed]
 }
 
+test "a solver only loses its place by its own timeout" {
+  (manner, time, first) =
+    each((Manner.takes(11s), 1m, 1), (Manner.takes(11s), 5s, 0), (Manner.crashes, 1m, 0))
+  with Solvers = FakeSolvers { manners: [manner] }, Lineup = SolverOrder { solvers: [0, 1] } {
+    _ = tasks.limit_waits(time, () => ask_next([], Audit.new(one()).question(0), 10s))
+    expect Lineup.first_except([]) == first
+  }
+}
+
 test "the report numbers the solvers as they were given, whichever is tried first" {
   expected = "no answer for a=0, b=0: solver 1 timed out; solver 2 crashed"
   expect run([one(), one(), one()], [:takes(1h), :crashes], jobs: 1)

@@ -8,7 +8,7 @@ import ./questions { Answer, Question }
 const max_answer_bytes = 256 << 20
 
 pub port Solvers {
-  // `solver` counts from 0, in the order that the solvers are to be tried.
+  // `solver` counts from 0, in the order that the solvers were named.
   ask(solver: Size, question: Question) within forever -> answered(Answer) | failed(Text)
 }
 
