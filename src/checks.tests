@@ -88,6 +88,12 @@ test "one group's cells are checked at the same time" {
   expect run([three()], [:takes(1s)], jobs: 1, time: 2.5s) == [late]
 }
 
+// All three would take 6 s, and one alone takes 2.
+test "a deadline that's too soon for all the groups doesn't catch every one half done" {
+  expect run([three(), three(), three()], [:takes(1s)], jobs: 3, time: 3.5s)
+    == [three_passed, late, late]
+}
+
 test "a timeout is never a pass, even if the right answer follows" {
   expect run([one()], [:takes(11s)]) == ["no answer for a=0, b=0: solver 1 timed out"]
   expect run([one()], [:hangs_on(4)]) == ["no answer for a=0, b=0: solver 1 timed out"]
