@@ -6,6 +6,7 @@ type Manner =
   | takes(Duration)
   | hangs_on(unknowns: Int)     // and takes a second over any other question
   | hangs_until(MonotonicTime)  // and takes a second over any question that comes later
+  | uneven                      // takes longer over some targets than over others
   | crashes
   | lies  // says that the target could be anything
   | lazy  // gives one true solution for both ends
@@ -21,6 +22,10 @@ fn Counter.change(edit self, step: Int) {
 
 fn Counter.peak(self) -> Int { @most }
 
+fn uneven_time(target: Size) -> Duration {
+  if target % 7 == 3 { 9s } else { 1s }
+}
+
 data FakeSolvers { manners: List<Manner> }
 
 FakeSolvers is Solvers {
@@ -31,6 +36,7 @@ FakeSolvers is Solvers {
       :takes(duration) => time = duration
       :hangs_on(unknowns) => if question.unknowns == unknowns { time = 24h }
       :hangs_until(end) => if Clock.monotonic() < end { time = 24h }
+      :uneven => time = uneven_time(question.target)
       :crashes => return :failed("crashed")
       :lies => {
         answer.lowest[question.target] = 0
@@ -92,6 +98,36 @@ test "one group's cells are checked at the same time" {
 test "a deadline that's too soon for all the groups doesn't catch every one half done" {
   expect run([three(), three(), three()], [:takes(1s)], jobs: 3, time: 3.5s)
     == [three_passed, late, late]
+}
+
+// Its inner cells are all sensitive, and protect each other, so it takes one round.
+fn two_rows(width: Size) -> Group {
+  row = "100* ".repeat(width)
+  samples.group_of([row, row])
+}
+
+// The model deals the questions out one by one, from the smallest group up, each to the job that's
+// free soonest. The groups have to end at just the times that it says.
+test "a free job goes at once to the group with the fewest sensitive cells" {
+  sim.set_max_delay(0ms)
+  set_time_limit(120s)
+  jobs = each(1, 2, 3)
+  widths = List<Size>.filled_by(each(1, 3), _ => each(2, 3, 34)) + List.filled(each(0, 5), 2)
+
+  var free_at = List.filled(jobs, 0s), ends = List.filled(widths.size, 0s)
+  for index in List.filled_by(widths.size, at => at).sorted_by(at => (widths[at], at)) {
+    for target in 0..2 * widths[index] {
+      free_at.sort()
+      free_at[0] += uneven_time(target)
+      ends[index] = max(ends[index], free_at[0])
+    }
+  }
+
+  start = Clock.monotonic()
+  limits = Limits { jobs, solver_count: 1, timeout: 10s, deadline: start + 1h }
+  with Solvers = FakeSolvers { manners: [:uneven] } {
+    expect check_groups(widths.map(two_rows), limits, (_, _) => Clock.monotonic() - start) == ends
+  }
 }
 
 test "a timeout is never a pass, even if the right answer follows" {
