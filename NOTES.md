@@ -51,8 +51,11 @@
 - Each time that a solver times out, it goes behind all the others for the rest of the run, in every
   set, and also for questions that are already waiting for a job. It's still tried when the others
   fail or their ranges stay too narrow. The report numbers and lists solvers as the command line does.
-- Tables with no sensitive cell go first, and never wait for a solver. The others start in order and
-  share the jobs, so a solver that hangs can delay them until its timeout.
+- Sets are ranked by their number of sensitive cells, fewest first, with ties in the report's order. A
+  cell that several tables show counts once. They start in that order, with up to twice as many
+  under way as there are jobs, so a set with no sensitive cell never waits for a solver.
+- A free job goes at once to the best-ranked set that has a question waiting. A running solver keeps
+  its job, so one that hangs can delay other sets until its timeout.
 - The same trades and options give the same tables, whatever the jobs and timing, as long as the
   solvers find the true ranges. So a run that missed its deadline can safely be repeated.
 - Tables are saved as soon as they pass, and the deadline doesn't interrupt a save. The report is

@@ -19,6 +19,9 @@ hidden cells, and gets a line in the report:
 
     released 2024+product+partner.csv: 99 cells, 17 sensitive, 10 more hidden
 
+The years with the fewest sensitive cells get the solvers first, so a deadline that's too soon for
+all of them can still release some.
+
 The report is for the office and not for the public, since it can name a sensitive cell.
 
 Give each company one name or number, since "Acme Ltd" and "Acme Limited" count as two. And publish
@@ -98,7 +101,7 @@ Those proofs say what's never released, and not that anything is. Only tested:
   company or label. Refusing rings of tables, making every table that was asked for with all its
   labels, and naming its file.
 - That a solver is cut short at its timeout and reported as late, that the checks get your deadline,
-  that spares take over and in what order, the limit on jobs, that tables which pass in time are saved while others are
+  that spares take over and in what order, the limit on jobs and which set gets one, that tables which pass in time are saved while others are
   stuck, the report, and that a crash or a failing disk leaves each table whole or missing. These run
   on a simulated clock and under simulated faults.
 - That a question's equations are the right ones, the solver that comes with the command, and that the

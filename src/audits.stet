@@ -62,6 +62,10 @@ pub type Audit {
     if passed { is_in_doubt(@group, @is_hidden, at) }
   }
 
+// Shows that a cell is in doubt, for as long as just these cells are hidden.
+pub type Pass { group: ProofOnly<Group>, is_hidden: ProofOnly<List<Bool>>, at: Size }
+  claim is_in_doubt(@group, @is_hidden, @at)
+
 // An audit that's finished. Tables can only be released from one of these.
 pub type Cleared { pub readonly audit: Audit }
   claim @audit.group.link is none
@@ -172,17 +176,26 @@ pub fn Audit.accepts(self, answer: Answer) -> Bool {
   @figures_from(answer.lowest) is not none and @figures_from(answer.highest) is not none
 }
 
-// Passes the cell if the answer shows that its range is wide enough.
-pub fn Audit.record(edit self, at: Size, answer: Answer) {
-  claim @group == old @group and @is_hidden == old @is_hidden
+// Returns a pass if the answer shows that the cell's range is wide enough.
+pub fn Audit.judge(self, at: Size, answer: Answer) -> Pass? {
+  claim if result is some(pass) { pass.is_for(self) }
 
   (value, reach) = (@group.cells[at].value, @reach_needed(at))
-  if @figures_from(answer.lowest) is some(lower)
-      and lower[at] <= value - reach.below
-      and @figures_from(answer.highest) is some(higher)
-      and higher[at] >= value + reach.above {
-    @has_passed[at] = true
-  }
+  lower = try @figures_from(answer.lowest)
+  higher = try @figures_from(answer.highest)
+  if lower[at] > value - reach.below or higher[at] < value + reach.above { return none }
+  Pass { group: proof_only(@group), is_hidden: proof_only(@is_hidden), at }
+}
+
+pub spec fn Pass.is_for(self, audit: Audit) -> Bool {
+  @group == audit.group and @is_hidden == audit.is_hidden
+}
+
+pub fn Audit.record(edit self, pass: Pass) {
+  proved require pass.is_for(self)
+  claim @group == old @group and @is_hidden == old @is_hidden
+
+  @has_passed[pass.at] = true
 }
 
 // Fills in the hidden cells with a solver's values, or returns none if they don't fit.

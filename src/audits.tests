@@ -9,7 +9,7 @@ fn with_inner_cells_hidden(rows: [Str]) -> Audit {
 }
 
 fn passes(take audit: Audit, answer: Answer) -> Bool {
-  audit.record(0, answer)
+  if audit.judge(0, answer) is some(pass) { audit.record(pass) }
   audit.has_passed[0]
 }
 

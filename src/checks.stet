@@ -3,20 +3,18 @@
 // A group is checked in rounds, and nothing in it is hidden while a round's questions are out. So
 // the cells that end up hidden don't depend on which solver is quickest. That matters, since two
 // releases that hid different cells could be laid side by side.
-import semaphore
 import tasks
-import ./audits { Audit, Cleared }
+import ./audits { Audit, Cleared, Pass }
+import ./jobs { Jobs, Line, Place }
 import ./links { Link }
 import ./questions { Answer, Question }
 import ./rectangles { Finder }
 import ./solvers { Solvers }
 import ./tables { Group }
 
-// How many answers a group keeps at a time, for each job.
-const answers_per_job = 32
-
-// A permit for each solver that may run at once, in any group.
-shared port Jobs = semaphore.Semaphore
+// How many groups are under way for each job, and how many questions in each of them. With one to
+// spare, the right question is already in line when a job comes free.
+const tasks_per_job = 2
 
 // The order in which every group tries the solvers.
 shared port Lineup = SolverOrder { first_except, move_to_back }
@@ -34,6 +32,8 @@ type Reply = tasks.Within<Solvers.ask>
 // The suspect is the first solver that replied in time, with this answer or with a failure. So if
 // the answer proves too narrow, the suspect is faulty, and not just slow.
 type Answered { answer: Answer, suspect: Size }
+
+type Verdict { pass: Pass?, suspect: Size }
 
 pub data Limits {
   jobs: Size,
@@ -67,14 +67,14 @@ pub fn check_groups<R: Owned, E>(
   limits: Limits,
   finish: concurrent fn(Group, Outcome) -> R fails E,
 ) -> List<R> {
-  // A group that needs no solver goes first, so that it never waits behind one whose solver hangs.
-  order =
-    List.filled_by(groups.size, index => index).sorted_by(index => needs_solver(groups[index]))
+  // If the groups shared the jobs evenly, they might all be half done at the deadline.
+  counts = groups.map(group => group.cells.count(cell => cell.is_sensitive()))
+  ranking = List.filled_by(groups.size, index => index).sorted_by(index => counts[index])
   solvers = List<Size>.filled_by(limits.solver_count, solver => solver)
-  var results = with Jobs = semaphore.Semaphore.new(limits.jobs), Lineup = SolverOrder { solvers } {
-    // If every group started at once, they might all be nearly done at the deadline.
-    tasks.map(order, max_tasks: limits.jobs, index => {
-      (index, finish(groups[index], check_group(groups[index], limits)))
+  var results = with Jobs = Line.new(limits.jobs), Lineup = SolverOrder { solvers } {
+    tasks.map_index(groups.size, max_tasks: limits.jobs * tasks_per_job, rank => {
+      index = ranking[rank]
+      (index, finish(groups[index], check_group(groups[index], rank, limits)))
     })
   }
 
@@ -84,11 +84,7 @@ pub fn check_groups<R: Owned, E>(
   in_order
 }
 
-fn needs_solver(group: Group) -> Bool {
-  group.link is none and group.cells.any(cell => cell.is_sensitive())
-}
-
-fn check_group(group: Group, limits: Limits) -> Outcome {
+fn check_group(group: Group, rank: Size, limits: Limits) -> Outcome {
   claim if result is :passed(cleared) {
     cleared.audit.group == group and last Clock.monotonic() returned now and now < limits.deadline
   }
@@ -97,21 +93,21 @@ fn check_group(group: Group, limits: Limits) -> Outcome {
 
   if group.link is some(link) { return :withheld(:linked(link)) }
   time_left = limits.deadline - Clock.monotonic()
-  cleared = tasks.limit_waits(time_left, () => protect(group, limits)) catch reason {
+  cleared = tasks.limit_waits(time_left, () => protect(group, rank, limits)) catch reason {
     return :withheld(reason)
   }
 
   if Clock.monotonic() < limits.deadline { :passed(cleared) } else { :withheld(:out_of_time) }
 }
 
-fn protect(group: Group, limits: Limits) -> Cleared {
+fn protect(group: Group, rank: Size, limits: Limits) -> Cleared {
   proved require group.link is none
   claim if succeeds { result.audit.group == group }
 
   finder = Finder.new(group)
   var audit = Audit.new(group), set_aside = List<Size>()
   loop {
-    suspects = check_pending(edit audit, limits, set_aside)
+    suspects = check_pending(edit audit, rank, limits, set_aside)
     if audit.cleared() is some(cleared) { return cleared }
     if hide_more(edit audit, finder) { continue }
 
@@ -127,23 +123,26 @@ fn protect(group: Group, limits: Limits) -> Cleared {
 }
 
 // Returns the suspect for each cell that doesn't pass.
-//
-// Each answer has two values for every hidden cell, so keeping a whole round's could take
-// gigabytes.
-fn check_pending(edit audit: Audit, limits: Limits, set_aside: [Size]) -> List<Size> {
+fn check_pending(edit audit: Audit, rank: Size, limits: Limits, set_aside: [Size]) -> List<Size> {
   proved require audit.group.link is none
   claim audit.group == old audit.group
 
-  pending = audit.pending()
+  // Each answer has two values for every hidden cell, so keeping a whole round's could take
+  // gigabytes. Only what it shows is kept.
+  verdicts = tasks.map(audit.pending(), max_tasks: limits.jobs * tasks_per_job, at => {
+    answered = get_answer(audit, Place { rank, at }, limits, set_aside)
+    Verdict { pass: audit.judge(at, answered.answer), suspect: answered.suspect }
+  })
+
+  prove every verdict in verdicts {
+    if verdict.pass is some(pass) { pass.is_for(audit) }
+  }
+
   var suspects = List<Size>()
-  for batch in pending.chunks(limits.jobs * answers_per_job) {
-    answers =
-      tasks.map(batch, max_tasks: limits.jobs, at => get_answer(audit, at, limits, set_aside))
-    for index, at in batch {
-      give_way()
-      audit.record(at, answers[index].answer)
-      if not audit.has_passed[at] { suspects.push(answers[index].suspect) }
-    }
+  for verdict in verdicts {
+    invariant audit.group == old audit.group and audit.is_hidden == old audit.is_hidden
+
+    if verdict.pass is some(pass) { audit.record(pass) } else { suspects.push(verdict.suspect) }
   }
 
   suspects
@@ -171,9 +170,9 @@ fn give_way() {
 }
 
 // Tries each solver that isn't set aside, until one gives an answer that fits the tables.
-fn get_answer(audit: Audit, at: Size, limits: Limits, set_aside: [Size]) -> Answered {
+fn get_answer(audit: Audit, place: Place, limits: Limits, set_aside: [Size]) -> Answered {
   proved require audit.group.link is none
-  claim before Solvers.ask(_, question) { question == audit.question(at) }
+  claim before Solvers.ask(_, question) { question == audit.question(place.at) }
 
   // An answer only counts if it came from a call that its timeout didn't interrupt.
   claim if succeeds {
@@ -187,11 +186,9 @@ fn get_answer(audit: Audit, at: Size, limits: Limits, set_aside: [Size]) -> Answ
   while set_aside.size + failures.size < limits.solver_count {
     // Only once there's a job is the solver chosen, since another may have timed out meanwhile.
     // That's also when its timeout starts, so waiting in line doesn't use it up.
-    (solver, reply) = semaphore.with_permit(Jobs, () => {
-      ask_next(set_aside + failures.keys(), audit.question(at), limits.timeout)
-    }) catch _ {
-      fail Reason.out_of_time
-    }
+    (solver, reply) = jobs.with_job(place, () => {
+      ask_next(set_aside + failures.keys(), audit.question(place.at), limits.timeout)
+    }) else fail Reason.out_of_time
 
     if tasks.is_canceled() { fail Reason.out_of_time }
     failures[solver] = match reply {
@@ -209,7 +206,7 @@ fn get_answer(audit: Audit, at: Size, limits: Limits, set_aside: [Size]) -> Answ
   }
 
   lines = failures.keys().sorted().map(solver => "solver {solver + 1} {failures[solver]}")
-  fail Reason.unanswered(audit.group.cells[at].name, lines)
+  fail Reason.unanswered(audit.group.cells[place.at].name, lines)
 }
 
 // Asks the first solver in the lineup that isn't among `others`, and says which that was.

@@ -110,7 +110,6 @@ fn two_rows(width: Size) -> Group {
 // free soonest. The groups have to end at just the times that it says.
 test "a free job goes at once to the group with the fewest sensitive cells" {
   sim.set_max_delay(0ms)
-  set_time_limit(120s)
   jobs = each(1, 2, 3)
   widths = List<Size>.filled_by(each(1, 3), _ => each(2, 3, 34)) + List.filled(each(0, 5), 2)
 
@@ -128,6 +127,11 @@ test "a free job goes at once to the group with the fewest sensitive cells" {
   with Solvers = FakeSolvers { manners: [:uneven] } {
     expect check_groups(widths.map(two_rows), limits, (_, _) => Clock.monotonic() - start) == ends
   }
+}
+
+// Each of its two rounds takes 2 s. The other group only has the job for a second between them.
+test "a question keeps its place in line for the next solver" {
+  expect run([one(), one()], [:lies, :takes(1s)], jobs: 1, time: 5.5s) == [one_passed, late]
 }
 
 test "a timeout is never a pass, even if the right answer follows" {
@@ -259,8 +263,7 @@ test "the order in which solvers answer changes nothing" {
     == [three_passed, one_passed]
 }
 
-test "a round may have more questions than one batch holds" {
-  row = "100* ".repeat(answers_per_job)
-  expect run([samples.group_of([row, row])], [:takes(1s)], jobs: 1)
-    == ["{"x".repeat(answers_per_job)}.".repeat(2) + ".".repeat(answers_per_job + 1)]
+test "a round may have more questions than are in line at a time" {
+  expect run([two_rows(32)], [:takes(1s)], jobs: 1)
+    == ["{"x".repeat(32)}.".repeat(2) + ".".repeat(33)]
 }

@@ -4,16 +4,18 @@ import ./samples { Layout, SmallTrade, SmallTrades }
 import ./simplex
 import ./trades { Trade }
 
+fn passes(edit audit: Audit, at: Size) -> Bool {
+  answer = simplex.solve(audit.question(at)) else panic("the true figures are a solution")
+  if audit.judge(at, answer) is some(pass) { audit.record(pass) }
+  audit.has_passed[at]
+}
+
 // Checks and hides, one cell at a time, until every cell has passed or nothing more is proposed.
 fn protected(group: Group) -> Audit {
   finder = Finder.new(group)
   var audit = Audit.new(group)
   while audit.pending().first() is some(at) {
-    audit.record(
-      at,
-      simplex.solve(audit.question(at)) else panic("the true figures are a solution"),
-    )
-    if audit.has_passed[at] { continue }
+    if passes(edit audit, at) { continue }
 
     more = finder.cells_to_hide(audit, at)
     if more.is_empty() { break }
@@ -35,8 +37,7 @@ fn is_safe_unaided(edit audit: Audit, at: Size) -> Bool {
     for cell in more { audit.hide(cell) }
   }
 
-  audit.record(at, simplex.solve(audit.question(at)) else panic("the true figures are a solution"))
-  audit.has_passed[at]
+  passes(edit audit, at)
 }
 
 fn drawn(audit: Audit, table: Size = 0) -> List<Text> {

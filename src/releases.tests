@@ -10,7 +10,8 @@ test "a table shows exact figures, and one mark for every hidden cell" {
   for at in [1, 4, 5] { audit.hide(at) }
   expect audit.cleared() is none
 
-  audit.record(0, Answer { lowest: [40, 118, 118, 0], highest: [158, 0, 0, 118] })
+  answer = Answer { lowest: [40, 118, 118, 0], highest: [158, 0, 0, 118] }
+  audit.record(audit.judge(0, answer) else panic("its range is wide enough"))
   cleared = audit.cleared() else panic("its one sensitive cell has passed")
   expect to_csv(cleared, 0).lines() == [
     "a / b,0,1,2,Total",
