@@ -153,6 +153,22 @@ test "four figures of 1 aren't given away by totals of 2" with scenarios {
   })
 }
 
+test "a chain is released once each total is as low as it can go" with scenarios {
+  with_tool(() => {
+    labels = ["a1,b1,c1,d0", "a0,b0,c1,d1", "a1,b2,c2,d1", "a1,b1,c2,d2", "a1,b2,c2,d0"]
+    write_file(
+      "trades.csv",
+      "company,value,a,b,c,d\n" + labels.map(line => "Acme,1,{line}\n").join(""),
+    )
+    expect run_command("release trades.csv --table a,b --table b,c --table c,d --out out")
+      == CommandResult {
+        stdout: "released a+b.csv: 12 cells, 9 sensitive, 0 more hidden\n"
+          + "released b+c.csv: 12 cells, 10 sensitive, 0 more hidden\n"
+          + "released c+d.csv: 12 cells, 11 sensitive, 0 more hidden\n",
+      }
+  })
+}
+
 test "a figure is hidden if one company has it under two spellings" with scenarios {
   (one, other) = each(("Acme Ltd", "Acme\u{a0}Ltd"), ("Acme Ltd", "Acme  Ltd"), ("IŞIK", "Işık"))
   with_tool(() => {
