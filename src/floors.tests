@@ -1,6 +1,9 @@
+import random
+import ./plans { Plan }
 import ./questions { Equation, Question }
 import ./samples { Layout, SmallTrades }
 import ./simplex
+import ./trades { Trade }
 
 fn drawn(group: Group) -> List<Text> {
   floors = find(group)
@@ -31,13 +34,41 @@ fn lowest_conceivable(group: Group, target: Size) -> Int {
   answer.lowest[target] + least[target]
 }
 
-test "a floor is the lowest that a solver can find, except in a chain" (
-  small_trades: SmallTrades,
-  layout: Layout,
-) {
-  group = samples.small_group(small_trades, layout)
-  for at, floor in find(group) {
-    lowest = lowest_conceivable(group, at)
-    if layout is :chain { expect floor <= lowest } else { expect floor == lowest }
+fn expect_real_floors(group: Group) {
+  for at, floor in find(group) { expect floor == lowest_conceivable(group, at) }
+}
+
+test "a floor is the lowest that a solver can find" (small_trades: SmallTrades, layout: Layout) {
+  expect_real_floors(samples.small_group(small_trades, layout))
+}
+
+// Generated trades seldom have a floor that takes several tables to see. These come in bundles,
+// each of which fans out in just one column, so that different parts of a chain are wide in
+// different tables.
+test "floors are real in sparse tables, in any chain and in any four tables" {
+  set_time_limit(120s)
+  layout = each(
+    "a,b b,c c,d",
+    "c,d b,a c,b",
+    "a,b b,c c,d d,e",
+    "a,b c,b c,d e,d e,f",
+    "a,b b,c c,d e,f",
+    "a,b b,c c,d c,e",
+    "a,b e,b b,c c,d c,f",
+  )
+
+  plan = Plan.new(layout.words().map(word => copy word), [])
+  var rng = random.new(each(0..50))
+  var all_trades = List<Trade>()
+  for _ in 0..6 {
+    var numbers = plan.columns.map(_ => rng.below(5))
+    wide = rng.below(numbers.size)
+    for _ in 0..rng.between(1, 5) {
+      numbers[wide] += 1
+      labels = numbers.map(number => "{number}")
+      all_trades.push(Trade { company: "Acme", value: min(rng.below(9), 1), labels })
+    }
   }
+
+  expect_real_floors(tables.make_groups(all_trades, plan, samples.policy)[0])
 }

@@ -111,28 +111,18 @@ test "it looks further when the patterns around a cell are used up" {
   expect is_safe_unaided(edit audit, 0)
 }
 
-// A chain's floors can be too low. That only matters to a cell that has to seem lower than it would
-// be if every trade were 1, and all that has trade is hidden before that cell is given up on.
-fn is_excused(audit: Audit, at: Size, small_trades: SmallTrades, layout: Layout) -> Bool {
-  cells = audit.group.cells
-  layout is :chain
-    and cells[at].value - audit.reach_needed(at).below < small_trades.size
-    and every other, cell in cells { audit.is_hidden[other] == (cell.value > 0) }
-}
-
 test "any tables can be protected" (small_trades: SmallTrades, layout: Layout) {
   audit = protected(samples.small_group(small_trades, layout))
-  expect audit.pending().first_items(1).all(at => is_excused(audit, at, small_trades, layout))
+  expect audit.pending().is_empty()
 }
 
 // The total for a0 is at least 3, since it has all of c0's three cells. But those reach it by way
 // of two labels of b, so no one row or column shows that.
-test "a total in a chain doesn't pass on a floor that wasn't found" {
+test "a total in a chain passes at its real floor" {
   labels: [[u8; 4]] = [[0, 0, 0, 0], [0, 1, 0, 1], [0, 1, 0, 2], [1, 2, 1, 0]]
   small_trades = labels.map(([a, b, c, d]) => SmallTrade { company: 0, a, b, c, d, value: 1 })
   audit = protected(samples.small_group(small_trades, :chain))
-  stuck = audit.pending()[0]
-  expect audit.group.cells[stuck].name == "a=a0" and is_excused(audit, stuck, small_trades, :chain)
+  expect audit.pending().is_empty()
 }
 
 test "with no solver's help, it only stops once a cell is safe" (
@@ -140,9 +130,7 @@ test "with no solver's help, it only stops once a cell is safe" (
   layout: Layout,
 ) {
   var audit = Audit.new(samples.small_group(small_trades, layout))
-  for at in audit.pending() {
-    expect is_safe_unaided(edit audit, at) or is_excused(audit, at, small_trades, layout)
-  }
+  for at in audit.pending() { expect is_safe_unaided(edit audit, at) }
 }
 
 // No other group hears from its solvers during a search, and the deadline isn't noticed. So its
