@@ -37,8 +37,6 @@
 
 ## Other rules
 - A cell with no trade is published as 0, and is never hidden, since readers tend to know it.
-- In a chain of three or more tables, a total's floor isn't always found. If its margin reaches below
-  the real floor, as with figures near 1 or a margin near 100, its tables are withheld.
 - Tables count as connected if they share any cell, even just the grand total. So all the tables for
   one set of `--each` labels are connected, and no others are.
 - A refusal for links names the first linked set in the report's order. Of several linked pairs of

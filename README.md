@@ -45,7 +45,10 @@ cross the two columns in its place.
 | `--deadline` | 10m | How long after the start it gives up on tables that haven't passed |
 
 An empty cell is never hidden, so readers know that each `x` is at least 1. Where the margin would
-reach below what that allows, the range has to go as low as it can instead.
+reach below what that allows, the range has to go as low as it can instead. That floor is found for
+any four tables, and for a chain of any length. It can be missed where another table branches off a
+chain of four or more, as `c,f` does off `a,b b,c c,d d,e`. Those tables may then be withheld as too
+narrow, if they have figures near 1 or the margin is near 100.
 
 It exits with 0 if every table was released, 1 if any was withheld, 2 for a mistake in the command or
 the trades, and 3 if a table or the report couldn't be written.
@@ -83,8 +86,9 @@ Proved, from the trades that were read to the text of each saved file:
   hidden and in doubt. That is, there are other whole figures that agree with every published one,
   have at least 1 in each hidden cell, and add up in every row and column of those tables. Some put
   the cell a margin higher. Others put it a margin lower, or else as low as it could seem with every
-  cell hidden but the empty ones. Each solver's answer is checked for that on every call, and it's
-  proved that no cell passes any other way, and that hiding more cells never undoes a pass.
+  cell hidden but the empty ones. Each solver's answer is checked for that on every call, and so is
+  each floor that's found across a chain. It's proved that no cell passes any other way, and that
+  hiding more cells never undoes a pass.
 - A saved file reads back as CSV with each entry under its own labels: `x` if the cell is hidden, and
   otherwise its exact figure. The command writes no other file.
 - A question holds no hidden figure: tables that would look the same in print give the same question
@@ -104,9 +108,9 @@ Those proofs say what's never released, and not that anything is. Only tested:
   that spares take over and in what order, the limit on jobs and which set gets one, that tables which pass in time are saved while others are
   stuck, the report, and that a crash or a failing disk leaves each table whole or missing. These run
   on a simulated clock and under simulated faults.
-- That a question's equations are the right ones, the solver that comes with the command, and that the
-  rectangles end up protecting every cell, apart from the case of chains in NOTES.md. They're chosen
-  greedily, so they may hide more cells than the fewest possible.
+- That a question's equations are the right ones, the solver that comes with the command, that the real
+  floors are found, and that the rectangles end up protecting every cell. They're chosen greedily, so
+  they may hide more cells than the fewest possible.
 - The whole command, by test/snoop.py, which tries to deduce the sensitive figures from the released
   files by another method. slow/large.sh does that at the largest size above.
 

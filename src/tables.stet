@@ -187,6 +187,20 @@ fn cell_name(coverage: Coverage, plan: Plan) -> Text {
   if parts.is_empty() { "the grand total" } else { parts.join(", ") }
 }
 
+// Returns where `sums` has a table's line for each label of one of its two columns, and where it
+// has the line of totals that runs beside those.
+pub fn Group.lines_for(self, table: Size, column: Size) -> (List<Size>, Size) {
+  shown = @tables[table]
+  start = @tables[..table].sum(each => each.row_labels.size + each.column_labels.size)
+  (first, count) = if column == shown.axes.rows {
+    (start, shown.row_labels.size - 1)
+  } else {
+    (start + shown.row_labels.size, shown.column_labels.size - 1)
+  }
+
+  (List.filled_by(count, line => first + line), first + count)
+}
+
 fn Table.sums(self) -> List<Sum> {
   claim every figures: [Int] {
     (every sum in result { sum.holds(figures) }) == @adds_up(figures)
