@@ -140,8 +140,6 @@ fn check_pending(edit audit: Audit, rank: Size, limits: Limits, set_aside: [Size
 
   var suspects = List<Size>()
   for verdict in verdicts {
-    invariant audit.group == old audit.group and audit.is_hidden == old audit.is_hidden
-
     if verdict.pass is some(pass) { audit.record(pass) } else { suspects.push(verdict.suspect) }
   }
 

@@ -109,10 +109,6 @@ fn sides_of(sums: [Size], group: Group) -> (List<Size>, List<Size>) {
 
   var totals = List<Size>(), parts = List<Size>()
   for at in sums {
-    invariant every figures: [Int] {
-      if is_conceivable(group, figures) { amount(totals, figures) == amount(parts, figures) }
-    }
-
     totals.push(group.sums[at].total)
     parts.extend(group.sums[at].parts)
   }

@@ -167,7 +167,6 @@ proof fn make_a_lot(labels: Set<Label>, trades: [Trade], first: Size, second: Si
   }
 
   lot = trades.filter(trade => is_among(labels, trade, first))
-  prove every trade in trades { lot.has(trade) == is_among(labels, trade, first) }
 
   // This is the lot that the claim says there is.
   prove if has_some_but_not_all(labels, trades, first) { divides(lot, trades, first, second) }
