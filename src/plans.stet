@@ -90,10 +90,12 @@ pub fn Plan.refuse_common_links(self, all_trades: [Trade]) {
 
   trades_by_split = @split(all_trades)
   var linked = List<(List<Text>, Link)>()
-  for at, split_trades in trades_by_split.values() {
+  for at in 0..trades_by_split.size {
     invariant linked.size == sets[..at].count(set => @has_link(set))
 
-    if @find_link(split_trades) is some(link) { linked.push((trades_by_split.key_at(at), link)) }
+    if @find_link(trades_by_split.value_at(at)) is some(link) {
+      linked.push((trades_by_split.key_at(at), link))
+    }
   }
 
   if 2 * linked.size < trades_by_split.size { return }
