@@ -1,27 +1,7 @@
 # Notes
 
 ## Open questions
-- **When does one company dominate a figure?** SPEC.md gives no share. We take 70% or more.
-- **How narrow is too narrow?** We ask that the deduced range reaches 15% below and 15% above the
-  true figure. Both numbers are options.
-- **What if a figure can't seem that much lower?** No hiding makes a 1 seem lower, or a total of three
-  cells seem less than 3. Such a figure passes once its range reaches down to that floor, and up by
-  the whole margin. The alternative is to withhold its tables for good.
-- **What does a reader know?** We take SPEC.md's threat: every released figure, that rows and columns
-  add up, and that figures are whole numbers. Since an empty cell is never hidden, a reader also knows
-  that each `x` is at least 1. A company also knows its own trade, and could use it to work out a
-  neighboring hidden figure. That isn't checked. Nor is what a reader learns from which rectangles
-  were chosen, or by comparing releases that were made from different trades or options.
-- **Should rings of tables be allowed?** Checking rows and columns isn't enough for tables that form
-  a ring (product by partner, partner by port and port by product). We refuse them.
-- **Should a sum of hidden cells be protected too?** Only cells are. If a row's two hidden cells are
-  both Acme's, their sum can be read off a total that Acme doesn't dominate. Protecting such sums
-  would hide more.
-- **Which names are the same?** "Acme Ltd" and "Acme Ltd." are two companies, so a figure that they
-  share is published. "Tin" and "tin" are two labels, so their sum can be given away. The alternative
-  is to ignore punctuation in companies and case in labels, which would merge codes that differ so.
-- **Which outside solvers?** None is named, so a solver is any program that speaks the JSON in
-  README.md, and one comes with the command.
+None.
 
 ## Rules that must always hold
 1. A figure that one company dominates is never published.
@@ -34,8 +14,19 @@
 6. Tables that pass by the deadline are released, whatever happens to tables that aren't connected
    to them, and no others are.
 7. No table is saved for a set of `--each` labels that has linked columns.
+8. With sound solvers, a released table is the same whatever the jobs and timing. So a run that missed
+   its deadline can safely be repeated.
 
 ## Other rules
+- One company dominates a figure if it has 70% of it or more. The deduced range has to reach 15% below
+  and 15% above such a figure. Both numbers are options.
+- No hiding makes a 1 seem lower, or a total of three cells seem less than 3. Such a figure passes once
+  its range reaches down to that floor, and up by the whole margin.
+- A reader is taken to know every released figure, that rows and columns add up, that figures are whole
+  numbers and that each `x` is at least 1. Only single cells are protected, and only from that reader.
+- Tables that form a ring (product by partner, partner by port and port by product) are refused, since
+  checking rows and columns isn't enough for them.
+- A solver is any program that speaks the JSON in README.md, and one comes with the command.
 - A cell with no trade is published as 0, and is never hidden, since readers tend to know it.
 - Tables count as connected if they share any cell, even just the grand total. So all the tables for
   one set of `--each` labels are connected, and no others are.
@@ -48,21 +39,21 @@
   cell, and so on until none is left.
 - Each time that a solver times out, it goes behind all the others for the rest of the run, in every
   set, and also for questions that are already waiting for a job. It's still tried when the others
-  fail or their ranges stay too narrow. The report numbers and lists solvers as the command line does.
+  fail or their ranges stay too narrow. The report numbers and lists solvers as the command line
+  does.
 - Sets are ranked by their number of sensitive cells, fewest first, with ties in the report's order. A
   cell that several tables show counts once. They start in that order, with up to twice as many
   under way as there are jobs, so a set with no sensitive cell never waits for a solver.
 - A free job goes at once to the best-ranked set that has a question waiting. A running solver keeps
   its job, so one that hangs can delay other sets until its timeout.
-- The same trades and options give the same tables, whatever the jobs and timing, as long as the
-  solvers find the true ranges. So a run that missed its deadline can safely be repeated.
 - Tables are saved as soon as they pass, and the deadline doesn't interrupt a save. The report is
   printed at the end.
 - The folder for `--out` has to be new or empty, and only one run can use it at a time.
 - Values are whole numbers that aren't negative, and add up to at most 10^15. One bad line refuses
   the whole file, and so does a file with no trades.
 - Names that differ only in their spacing, in invisible characters or in how an accent was typed are
-  the same company or label. Case and accents tell labels apart, but not companies.
+  the same company or label. Case and accents tell labels apart, but not companies. Punctuation tells
+  both apart.
 - A label is printed as it was first spelled, trimmed, and can't be blank or "Total".
 - Tables can't be broken down by `company` or `value`.
 - A table lists only the labels that its own trades have, sorted by their bytes. A label that a

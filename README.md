@@ -19,14 +19,10 @@ hidden cells, and gets a line in the report:
 
     released 2024+product+partner.csv: 99 cells, 17 sensitive, 10 more hidden
 
-The years with the fewest sensitive cells get the solvers first, so a deadline that's too soon for
-all of them can still release some.
-
 The report is for the office and not for the public, since it can name a sensitive cell.
 
-Give each company one name or number, since "Acme Ltd" and "Acme Limited" count as two. And publish
-only one run's tables for the same trades: other options can hide other cells, and the two side by
-side can give a figure away.
+The years with the fewest sensitive cells get the solvers first, so a deadline that's too soon for
+all of them can still release some.
 
 Two columns that the tables use and no table crosses are *linked* in a set of `--each` labels if its
 trades above 0 can be divided into two lots that share no label in either column, as when some
@@ -45,17 +41,36 @@ cross the two columns in its place.
 | `--deadline` | 10m | How long after the start it gives up on tables that haven't passed |
 
 An empty cell is never hidden, so readers know that each `x` is at least 1. Where the margin would
-reach below what that allows, the range has to go as low as it can instead. That floor is found for
-any four tables, and for a chain of any length. It can be missed where another table branches off a
-chain of four or more, as `c,f` does off `a,b b,c c,d d,e`. Those tables may then be withheld as too
-narrow, if they have figures near 1 or the margin is near 100.
+reach below what that allows, the range has to go as low as it can instead.
 
 It exits with 0 if every table was released, 1 if any was withheld, 2 for a mistake in the command or
 the trades, and 3 if a table or the report couldn't be written.
 
-On four cores, three years of 100 products by 50 partners take about 10 seconds. At 200 by 100, with
-15,000 sensitive cells, they take about 3 minutes and under 200 MB. The time grows steeply beyond
-that: one table of 1,000 by 50 didn't finish in 6 minutes. A margin of 80 or more can be as slow.
+These times are for four cores, and the tables above unless others are named:
+
+| Trades | Time |
+|-|-|
+| `invent --trades 60000 --products 100 --partners 50` | 10 to 15 seconds, and 4 or 5 until the first year is saved |
+| `invent --trades 300000 --products 200 --partners 100`, with 15,000 sensitive cells | About 2.5 minutes, in under 200 MB |
+| `invent --trades 300000 --products 1000 --partners 50`, as just `--table product,partner` | Didn't finish in 6 minutes |
+| The trades and tables in test/deadline.sh, with `--margin 80` | The large year didn't finish in 3 minutes |
+
+## Limits
+
+- A grouping whose exceptions join all its labels isn't caught. If salt is in every sector, product
+  and sector aren't linked, though a reader who knows the other products' sectors may still learn
+  something by adding those up.
+- "Tin" and "tin" are two labels, so their sum can be given away. "Acme Ltd" and "Acme Ltd." are two
+  companies, so a figure that they share is published. Give each one name or number.
+- A company that knows its own trade may work out a neighbor's hidden figure.
+- A sum of hidden cells isn't protected. If a row's two hidden cells are both Acme's, their sum can be
+  read off the row's total.
+- Publish only one run's tables for the same trades. Other options can hide other cells, and the two
+  side by side can give a figure away. What a reader learns from which cells were chosen, or from
+  releases of other trades, isn't checked either.
+- How low a figure can go is found for any four tables, and for a chain of any length. It can be missed
+  where another table branches off a chain of four or more, as `c,f` does off `a,b b,c c,d d,e`. Such
+  tables may be withheld as too narrow, if they have figures near 1 or the margin is near 100.
 
 ## Solvers
 
@@ -105,14 +120,15 @@ Those proofs say what's never released, and not that anything is. Only tested:
   company or label. Refusing rings of tables, making every table that was asked for with all its
   labels, and naming its file.
 - That a solver is cut short at its timeout and reported as late, that the checks get your deadline,
-  that spares take over and in what order, the limit on jobs and which set gets one, that tables which pass in time are saved while others are
-  stuck, the report, and that a crash or a failing disk leaves each table whole or missing. These run
-  on a simulated clock and under simulated faults.
+  that spares take over and in what order, the limit on jobs and which set gets one, that tables which
+  pass in time are saved while others are stuck, the report, and that a crash or a failing disk leaves
+  each table whole or missing. These run on a simulated clock and under simulated faults.
+- Which linked set and which columns are named, and that the tables don't depend on jobs or timing.
 - That a question's equations are the right ones, the solver that comes with the command, that the real
   floors are found, and that the rectangles end up protecting every cell. They're chosen greedily, so
   they may hide more cells than the fewest possible.
 - The whole command, by test/snoop.py, which tries to deduce the sensitive figures from the released
-  files by another method. slow/large.sh does that at the largest size above.
+  files by another method. slow/large.sh does that for the 200 products by 100 partners above.
 
-Doubt is only proved for a reader who works from the rows, the columns and the empty cells. NOTES.md
-says what else a reader might know, and which sets of tables are refused.
+Doubt is only proved for a reader who works from the rows, the columns and the empty cells. "Limits",
+above, says what else a reader might know.
