@@ -9,13 +9,17 @@ None.
 3. A cell that's hidden in one table is hidden in all.
 4. A table is released only when every sensitive cell connected to it has passed its check, so
    nobody can narrow such a cell down from the released rows and columns.
-5. A solver that times out, fails or gives a wrong answer never makes a cell pass. One sound solver
-   is enough, wherever it stands.
+5. A solver that times out, fails or gives a wrong answer never makes a cell pass, for any reader. One
+   sound solver is enough, wherever it stands.
 6. Tables that pass by the deadline are released, whatever happens to tables that aren't connected
    to them, and no others are.
 7. No table is saved for a set of `--each` labels that has linked columns.
 8. With sound solvers, a released table is the same whatever the jobs and timing. So a run that missed
    its deadline can safely be repeated.
+9. With `--insiders`, no table is released while any one company can narrow down a cell that's kept
+   from it.
+10. A cell that's hidden without `--insiders` is hidden with it.
+11. A question holds no company's name, and no more than one company knows.
 
 ## Other rules
 - One company dominates a figure if it has 70% of it or more. The deduced range has to reach 15% below
@@ -24,6 +28,16 @@ None.
   its range reaches down to that floor, and up by the whole margin.
 - A reader is taken to know every released figure, that rows and columns add up, that figures are whole
   numbers and that each `x` is at least 1. Only single cells are protected, and only from that reader.
+- With `--insiders`, each company is a reader too. It also knows its share of every cell, and which
+  cells have no trade but its own. So any other hidden cell is at least 1 more than its share.
+- A cell is kept from a company if another one dominates it, or if just those two have trade in it.
+  Its range has to reach the margin of the whole figure each way, or down to that company's floor.
+- The checks against insiders start once the others have passed, by hiding the cells of two companies.
+  After that, cells are only hidden around the first range that's still too narrow, going by company
+  and then by cell. Companies are in the order of their names, and not of their trades.
+- With `--insiders`, columns are also linked if they are without any one company's trades.
+- A range that the command can show to be wide enough by itself is put to no solver. So a set that has
+  no sensitive cell, and is safe once its cells of two companies are hidden, may need none.
 - Tables that form a ring (product by partner, partner by port and port by product) are refused, since
   checking rows and columns isn't enough for them.
 - A solver is any program that speaks the JSON in README.md, and one comes with the command.
@@ -36,14 +50,16 @@ None.
 - Connected tables are withheld once every solver has failed on one of their cells. Each gets one try
   at a question, so to retry a solver, name it twice. If a range stays too narrow and hiding more
   won't help, their checks start afresh without the first solver that replied in time about that
-  cell, and so on until none is left.
+  cell, and so on until none is left. If it's a company's range, only the checks against insiders start
+  afresh. The report names the cell, and not the company.
 - Each time that a solver times out, it goes behind all the others for the rest of the run, in every
   set, and also for questions that are already waiting for a job. It's still tried when the others
   fail or their ranges stay too narrow. The report numbers and lists solvers as the command line
   does.
 - Sets are ranked by their number of sensitive cells, fewest first, with ties in the report's order. A
   cell that several tables show counts once. They start in that order, with up to twice as many
-  under way as there are jobs, so a set with no sensitive cell never waits for a solver.
+  under way as there are jobs, so without `--insiders` a set with no sensitive cell never waits for
+  a solver.
 - A free job goes at once to the best-ranked set that has a question waiting. A running solver keeps
   its job, so one that hangs can delay other sets until its timeout.
 - Tables are saved as soon as they pass, and the deadline doesn't interrupt a save. The report is
