@@ -5,6 +5,7 @@ import ./tables { Group }
 import ./trades { Trade }
 
 pub const policy = Policy { dominance: 70, margin: 15 }
+pub const against_insiders = Policy { ..policy, insiders: true }
 
 // With so few companies and labels, generated trades often meet in a cell.
 type Choice = u8 where it < 3
@@ -23,7 +24,7 @@ pub fn SmallTrade.label(self, column: Str) -> Text {
   "{column}{match column { "a" => @a; "b" => @b; "c" => @c; else => @d }}"
 }
 
-pub fn small_group(small_trades: SmallTrades, layout: Layout) -> Group {
+pub fn small_group(small_trades: SmallTrades, layout: Layout, rules: Policy = policy) -> Group {
   plan = Plan.new(layout.tables.words().map(word => copy word), [])
   all_trades = small_trades.map(trade => Trade {
     company: "{trade.company}",
@@ -31,7 +32,7 @@ pub fn small_group(small_trades: SmallTrades, layout: Layout) -> Group {
     labels: plan.columns.map(column => trade.label(column)),
   })
 
-  tables.make_groups(all_trades, plan, policy)[0]
+  tables.make_groups(all_trades, plan, rules)[0]
 }
 
 // Makes one table from rows such as "50* 20", where a star marks a figure that's one company's. Any

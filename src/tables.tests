@@ -88,3 +88,28 @@ test "there's a true sum for each row and column" (small_trades: SmallTrades, la
     expect sum.parts.sum(part => group.cells[part].value) == group.cells[sum.total].value
   }
 }
+
+// Returns the companies that the one cell of these trades is kept from. Zinc trades elsewhere.
+fn kept_from(lines: [Str], dominance: cells.Percent = 70) -> Text {
+  plan = Plan.new(["a,b"], [])
+  text = "company,value,a,b\n" + lines.map(line => "{line},1,1\n").join("")
+  policy = Policy { ..samples.against_insiders, dominance }
+  cell = make_groups(trades.read(text, plan.columns), plan, policy)[0].cells[0]
+  cell.kept_from(["acme", "bolt", "cole", "zinc"], policy).join(" ")
+}
+
+test "a cell is kept from every company but the one that dominates it" {
+  expect kept_from(["Acme,70", "Bolt,20", "Cole,10"]) == "bolt cole zinc"
+  expect kept_from(["Acme,69", "Bolt,21", "Cole,10"]) == ""
+  expect kept_from(["Acme,60", "ACME,40", "Bolt,0"]) == "bolt cole zinc"
+  expect kept_from(["Acme,0"]) == ""
+}
+
+test "a cell that two companies dominate is kept from both" {
+  expect kept_from(["Acme,45", "Bolt,45", "Cole,10"], dominance: 40) == "acme bolt cole zinc"
+}
+
+test "a cell of two companies is kept from each of them" {
+  expect kept_from(["Acme,60", "Bolt,40", "Cole,0"]) == "acme bolt"
+  expect kept_from(["Acme,99", "Bolt,1"]) == "acme bolt cole zinc"
+}

@@ -33,7 +33,7 @@ spec fn share_in(coverage: [Text], trades: [Trade], company: Str) -> Int {
 }
 
 // Whether the cell's figure is the sum of the trades that it covers, and it has the policy's margin
-// if one company dominates those.
+// if one company dominates those. Against insiders, it also has each company's share of them.
 pub spec fn is_true_to(cell: Cell, trades: [Trade], policy: Policy) -> Bool {
   cell.value == total_in(cell.coverage, trades)
     and cell.is_sensitive() == any company: Text {
@@ -41,6 +41,12 @@ pub spec fn is_true_to(cell: Cell, trades: [Trade], policy: Policy) -> Bool {
       share > 0 and share * 100 >= policy.dominance * cell.value
     }
     and if cell.margin is some(margin) { margin * 100 >= policy.margin * cell.value }
+    and if policy.insiders {
+      every company: Text {
+        share = share_in(cell.coverage, trades, company)
+        cell.share_of(company) == share and cell.shares.has(company) == (share > 0)
+      }
+    }
 }
 
 spec fn is_in(trade: Trade, axes: Axes, place: Place) -> Bool {
@@ -132,5 +138,10 @@ pub fn Tally.cell(self, name: Str, coverage: [Text], policy: Policy) -> Cell {
     share_in(coverage, @trades, company) == share_at(@shares, place, company)
   }
 
-  Cell.new(name, coverage, @shares.get(place)?.values() else [], policy)
+  var cell = Cell.new(name, coverage, @shares.get(place)?.values() else [], policy)
+  if policy.insiders and @shares.get(place) is some(shares) {
+    cell.shares = shares.filter((_, share) => share > 0)
+  }
+
+  cell
 }
