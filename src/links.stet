@@ -43,6 +43,49 @@ pub fn can_divide(trades: [Trade], first: Size, second: Size) -> Bool {
   trades.any(trade => trade.value > 0 and not reached.has(label_of(trade, first)))
 }
 
+// Whether the trades that are left without this company's can be divided.
+pub spec fn is_divided_for(company: Text, trades: [Trade], first: Int, second: Int) -> Bool {
+  any lot: [Trade] {
+    divides(lot, trades.filter(trade => trade.company != company), first, second)
+  }
+}
+
+// A company can take its own trades out of every figure, and so find a link that others can't.
+// Trying hundreds of companies one by one would take too long, so they're ruled out by halves.
+pub fn can_divide_for_any(companies: [Text], trades: [Trade], first: Size, second: Size) -> Bool {
+  require first < second, every trade in trades { second < trade.labels.size }
+  claim result == any company in companies { is_divided_for(company, trades, first, second) }
+
+  if companies.is_empty() { return false }
+  left_out = Set.of(companies)
+  rest = trades.filter(trade => not left_out.has(trade.company))
+  if companies.size == 1 { return can_divide(rest, first, second) }
+  if holds_together(rest, trades, first, second) { return false }
+
+  half = companies.size / 2
+  can_divide_for_any(companies[..half], trades, first, second)
+    or can_divide_for_any(companies[half..], trades, first, second)
+}
+
+// Whether `core` can't be divided, and each of the trades shares a label with it. If so, adding any
+// of those to it can't make a second lot.
+fn holds_together(core: [Trade], trades: [Trade], first: Size, second: Size) -> Bool {
+  if can_divide(core, first, second) { return false }
+  (firsts, seconds) = (labels_with_trade(core, first), labels_with_trade(core, second))
+  trades.all(trade => {
+    trade.value == 0 or firsts.has(trade.labels[first]) or seconds.has(trade.labels[second])
+  })
+}
+
+fn labels_with_trade(trades: [Trade], column: Size) -> Set<Text> {
+  var labels = Set<Text>()
+  for trade in trades {
+    if trade.value > 0 { labels.add(trade.labels[column]) }
+  }
+
+  labels
+}
+
 // Returns the labels that have to be in the same lot as `start`.
 fn labels_reached(trades: [Trade], start: Trade, first: Size, second: Size) -> Set<Label> {
   proved require first < second, every trade in trades { second < trade.labels.size }

@@ -21,8 +21,8 @@ import ./trades
 claim never uses files except [files.read, releases.reserve_folder, releases.save, solvers.run]
 
 // No tables are made if half of the sets of --each labels have linked columns.
-claim before tables.make_groups(all_trades, plan, _) {
-  Plan.refuse_common_links(plan, all_trades) returned _
+claim before tables.make_groups(all_trades, plan, policy) {
+  Plan.refuse_common_links(plan, all_trades, policy) returned _
 }
 
 // A solver is only reached by way of the function whose claims say what it's asked.
@@ -92,11 +92,9 @@ fn release(trades_file: Path, options: Release) -> u8 {
 fn read_groups(trades_file: Path, options: Release) -> List<Group> {
   plan = Plan.new(options.tables, options.splits)
   all_trades = trades.read(io.read_text(trades_file), plan.columns)
-  plan.refuse_common_links(all_trades)
-  tables.make_groups(all_trades, plan, Policy {
-    dominance: options.dominance,
-    margin: options.margin,
-  })
+  policy = Policy { dominance: options.dominance, margin: options.margin }
+  plan.refuse_common_links(all_trades, policy)
+  tables.make_groups(all_trades, plan, policy)
 }
 
 // A table that can't be saved doesn't stop the others, since a reader of fewer tables knows less.

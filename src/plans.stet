@@ -6,6 +6,7 @@
 import error
 import graph
 import system
+import ./cells { Policy }
 import ./links { Link }
 import ./trades { Trade }
 
@@ -67,33 +68,37 @@ pub fn Plan.split(self, all_trades: [Trade]) -> Map<List<Text>, List<Trade>> {
 }
 
 // Whether the tables use both columns, no table crosses them, and these trades link them.
-spec fn Plan.is_link(self, split_trades: [Trade], first: Int, second: Int) -> Bool {
+// Against insiders, it's enough that they do without one company's.
+spec fn Plan.is_link(self, split_trades: [Trade], policy: Policy, first: Int, second: Int) -> Bool {
   @split_count <= first < second < @columns.size
     and not any axes in @tables {
       (axes.rows == first and axes.columns == second)
         or (axes.rows == second and axes.columns == first)
     }
-    and any lot: [Trade] { links.divides(lot, split_trades, first, second) }
+    and (any lot: [Trade] { links.divides(lot, split_trades, first, second) }
+      or (policy.insiders and any trade in split_trades {
+        links.is_divided_for(trade.company, split_trades, first, second)
+      }))
 }
 
-pub spec fn Plan.has_link(self, split_trades: [Trade]) -> Bool {
+pub spec fn Plan.has_link(self, split_trades: [Trade], policy: Policy) -> Bool {
   any first in 0..@columns.size {
-    any second in 0..@columns.size { @is_link(split_trades, first, second) }
+    any second in 0..@columns.size { @is_link(split_trades, policy, first, second) }
   }
 }
 
 // Fails if at least half of the copies of the tables have linked columns. A few small copies can
 // have them by chance, but so many suggest a real grouping, whose exceptions hide it in the rest.
-pub fn Plan.refuse_common_links(self, all_trades: [Trade]) {
+pub fn Plan.refuse_common_links(self, all_trades: [Trade], policy: Policy) {
   spec sets = @split(all_trades).values()
-  claim fails == (sets.size > 0 and 2 * sets.count(set => @has_link(set)) >= sets.size)
+  claim fails == (sets.size > 0 and 2 * sets.count(set => @has_link(set, policy)) >= sets.size)
 
   trades_by_split = @split(all_trades)
   var linked = List<(List<Text>, Link)>()
   for at in 0..trades_by_split.size {
-    invariant linked.size == sets[..at].count(set => @has_link(set))
+    invariant linked.size == sets[..at].count(set => @has_link(set, policy))
 
-    if @find_link(trades_by_split.value_at(at)) is some(link) {
+    if @find_link(trades_by_split.value_at(at), policy) is some(link) {
       linked.push((trades_by_split.key_at(at), link))
     }
   }
@@ -106,14 +111,17 @@ pub fn Plan.refuse_common_links(self, all_trades: [Trade]) {
 
 // Returns the first two columns that are linked. A table that crosses two columns shows any such
 // link to the checks, by its zeros.
-pub fn Plan.find_link(self, split_trades: [Trade]) -> Link? {
-  claim (result is not none) == @has_link(split_trades)
+pub fn Plan.find_link(self, split_trades: [Trade], policy: Policy) -> Link? {
+  claim (result is not none) == @has_link(split_trades, policy)
 
+  insiders = if policy.insiders { trades.companies_in(split_trades) } else { [] }
   for first in @split_count..@columns.size {
     for second in first + 1..@columns.size {
       is_crossed = @tables.has(Axes { rows: first, columns: second })
         or @tables.has(Axes { rows: second, columns: first })
-      if not is_crossed and links.can_divide(split_trades, first, second) {
+      if is_crossed { continue }
+      if links.can_divide(split_trades, first, second)
+          or links.can_divide_for_any(insiders, split_trades, first, second) {
         return Link { first: @columns[first], second: @columns[second] }
       }
     }

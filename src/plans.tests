@@ -1,9 +1,17 @@
+import random
 import ./samples { Layout, SmallTrade, SmallTrades }
 
-fn refusal(tables: [Text], splits: [Text] = [], text: Str? = none) -> Text {
+fn refusal(
+  tables: [Text],
+  splits: [Text] = [],
+  text: Str? = none,
+  policy: Policy = samples.policy,
+) -> Text {
   {
     plan = Plan.new(tables, splits)
-    if text is some(records) { plan.refuse_common_links(trades.read(records, plan.columns)) }
+    if text is some(records) {
+      plan.refuse_common_links(trades.read(records, plan.columns), policy)
+    }
   } catch e {
     return "{e}"
   }
@@ -88,7 +96,7 @@ test "a grouping in one year is found, whatever the other years have" {
       none
     }
 
-    expect plan.find_link(split_trades) == expected
+    expect plan.find_link(split_trades, samples.policy) == expected
   }
 }
 
@@ -120,20 +128,48 @@ fn can_be_divided(small_trades: [SmallTrade], first: Str, second: Str) -> Bool {
 test "just the trades that can be divided into two lots are refused" (
   small_trades: SmallTrades,
   layout: Layout,
+  insiders: Bool,
 ) {
+  var readers: List<List<SmallTrade>> = [small_trades]
+  if insiders {
+    for company in 0..3 {
+      readers.push(small_trades.filter(trade => trade.company != company))
+    }
+  }
+
   tables = layout.tables.words().map(word => copy word)
   names = Set.of(tables.flat_map(table => table.split(',').map(name => copy name))).keys()
   var expected = List<Text>()
   for at, first in names {
     for second in names[at + 1..] {
       if tables.has("{first},{second}") or tables.has("{second},{first}") { continue }
-      if can_be_divided(small_trades, first, second) {
+      if readers.any(left => can_be_divided(left, first, second)) {
         expected.push("{first} and {second} are linked in a way that can't be checked")
       }
     }
   }
 
   lines = small_trades.map(t => "{t.company},{t.a},{t.b},{t.c},{t.d},{t.value}\n")
-  expect refusal(tables, [], "company,a,b,c,d,value\n{lines.join("")}")
-    == (expected.first() else "accepted")
+  expect refusal(tables, [], "company,a,b,c,d,value\n{lines.join("")}", Policy {
+    ..samples.policy,
+    insiders,
+  }) == (expected.first() else "accepted")
+}
+
+// Each company has a trade or two, so most are ruled out several at a time.
+test "of many companies, any one that's all that joins two lots is found" {
+  plan = Plan.new(["a,b", "b,c"], [])
+  for seed in 0..300 {
+    var rng = random.new(seed)
+    drawn = List.filled_by(rng.between(6, 20), _ => {
+      labels: List<Text> = ["a{rng.below(4)}", "b", "c{rng.below(4)}"]
+      Trade { company: "{rng.below(12)}", value: min(rng.below(9), 1), labels }
+    })
+
+    is_linked = List.filled_by(13, company => "{company}").any(company => {
+      plan.find_link(drawn.filter(trade => trade.company != company), samples.policy) is not none
+    })
+
+    expect (plan.find_link(drawn, samples.against_insiders) is not none) == is_linked
+  }
 }

@@ -87,7 +87,7 @@ pub fn make_groups(all_trades: [Trade], plan: Plan, policy: Policy) -> List<Grou
     own_trades =
       all_trades.filter(trade => trade.labels.first_items(plan.split_count) == group.split)
     every cell in group.cells { is_true_to(cell, own_trades, policy) }
-      and (group.link is not none) == plan.has_link(own_trades)
+      and (group.link is not none) == plan.has_link(own_trades, policy)
   }
 
   trades_by_split = plan.split(all_trades)
@@ -100,13 +100,13 @@ pub fn make_groups(all_trades: [Trade], plan: Plan, policy: Policy) -> List<Grou
 fn make_group(split: [Text], group_trades: [Trade], plan: Plan, policy: Policy) -> Group {
   claim result.split == split
     and every cell in result.cells { is_true_to(cell, group_trades, policy) }
-  claim (result.link is not none) == plan.has_link(group_trades)
+  claim (result.link is not none) == plan.has_link(group_trades, policy)
 
   labels = List.filled_by(plan.columns.size, column => labels_in(group_trades, column))
   cells = make_cells(group_trades, labels, plan, policy)
   tables = plan.tables.map(axes => make_table(split, axes, labels, plan, cells))
   sums = tables.flat_map(table => table.sums())
-  link = plan.find_link(group_trades)
+  link = plan.find_link(group_trades, policy)
   Group { split, link, cells: cells.values(), tables, sums, column_count: plan.columns.size }
 }
 

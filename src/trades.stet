@@ -49,6 +49,16 @@ pub fn read(text: Str, columns: [Text]) -> List<Trade> {
   trades
 }
 
+// Returns the companies that made these trades, in the order of their names.
+pub fn companies_in(trades: [Trade]) -> List<Text> {
+  claim every trade in trades { result.has(trade.company) }
+  claim every company in result {
+    any trade in trades { trade.company == company }
+  }
+
+  Set.of(trades.map(trade => trade.company)).keys().sorted()
+}
+
 fn find_column(names: [Text], name: Str) -> Int {
   names.find_where(each => each == name) else fail error.other("there's no column called {name}")
 }
