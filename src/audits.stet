@@ -10,7 +10,7 @@ const ceiling = 2 * trades.max_figure
 
 // Whether a reader has no way to tell that `figures` aren't the group's real ones. An empty cell is
 // never hidden, so the reader knows that a hidden one is at least 1.
-spec fn could_be(group: Group, is_hidden: [Bool], figures: [Int]) -> Bool {
+pub spec fn could_be(group: Group, is_hidden: [Bool], figures: [Int]) -> Bool {
   figures.size == group.cells.size
     and is_hidden.size == group.cells.size
     and every at, figure in figures {
@@ -20,7 +20,7 @@ spec fn could_be(group: Group, is_hidden: [Bool], figures: [Int]) -> Bool {
 }
 
 // Whether the cell could be no lower than `figure`, even if every cell that has trade were hidden.
-spec fn is_rock_bottom(group: Group, at: Int, figure: Int) -> Bool {
+pub spec fn is_rock_bottom(group: Group, at: Int, figure: Int) -> Bool {
   every figures: [Int] {
     if floors.is_conceivable(group, figures) { figure <= (figures.get(at) else 0) }
   }
@@ -28,7 +28,7 @@ spec fn is_rock_bottom(group: Group, at: Int, figure: Int) -> Bool {
 
 // Whether the cell could, for all that a reader can tell, be a whole margin higher, and also either
 // a whole margin lower or as low as any hiding could make it seem.
-spec fn is_in_doubt(group: Group, is_hidden: [Bool], at: Int) -> Bool {
+pub spec fn is_in_doubt(group: Group, is_hidden: [Bool], at: Int) -> Bool {
   group.cells.get(at) is some(cell)
     and cell.margin is some(margin)
     and any lower: [Int] {
@@ -178,7 +178,7 @@ pub fn Audit.accepts(self, answer: Answer) -> Bool {
 
 // Returns a pass if the answer shows that the cell's range is wide enough.
 pub fn Audit.judge(self, at: Size, answer: Answer) -> Pass? {
-  claim if result is some(pass) { pass.is_for(self) }
+  claim if result is some(pass) { pass.is_for(self) and is_in_doubt(@group, @is_hidden, at) }
 
   (value, reach) = (@group.cells[at].value, @reach_needed(at))
   lower = try @figures_from(answer.lowest)
@@ -218,6 +218,6 @@ fn Audit.figures_from(self, values: [Int]) -> List<Int>? {
 }
 
 // A solver chooses these numbers, so their sum may not fit in an Int.
-fn adds_up(sum: Sum, figures: [Int]) -> Bool {
+pub fn adds_up(sum: Sum, figures: [Int]) -> Bool {
   sum.parts.sum(part => i128(figures[part])) == figures[sum.total]
 }

@@ -52,3 +52,26 @@ pub fn group_of(rows: [Str]) -> Group {
 
   tables.make_groups(all_trades, Plan.new(["a,b"], []), policy)[0]
 }
+
+// Makes one table against insiders from rows such as "A90+B10 50". A letter names a company, and a
+// plain figure is split between three others. An empty cell is 0.
+pub fn rivals_in(rows: [Str], margin: cells.Percent = 15) -> Group {
+  var all_trades = List<Trade>()
+  for row, line in rows {
+    for column, word in line.words().list() {
+      labels: List<Text> = ["{row}", "{column}"]
+      shares: List<Text> = if word.to_int() is some(whole) {
+        ["X{whole / 3}", "Y{whole / 3}", "Z{whole - whole / 3 * 2}"]
+      } else {
+        word.split('+').map(share => copy share)
+      }
+
+      for share in shares {
+        value = share[1..].to_int() else panic("not a share: {share}")
+        all_trades.push(Trade { company: share[..1], value, labels })
+      }
+    }
+  }
+
+  tables.make_groups(all_trades, Plan.new(["a,b"], []), Policy { ..against_insiders, margin })[0]
+}

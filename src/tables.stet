@@ -3,7 +3,7 @@ import ./cells { Cell, Coverage, Policy }
 import ./links { Link }
 import ./plans { Axes, Plan }
 import ./tallies { Tally, is_true_to }
-import ./trades { Trade, total_label }
+import ./trades { Figure, Trade, total_label }
 
 // Tables that are connected by shared cells. They all have the same grand total, so they're
 // released together or not at all. No trade is in two groups.
@@ -13,7 +13,9 @@ pub type Group {
   pub readonly cells: List<Cell>,  // each cell once, however many tables show it
   pub readonly tables: List<Table>,
   pub readonly sums: List<Sum>,
-  column_count: Size,  // how many columns its plan has
+  pub readonly policy: Policy,
+  pub readonly insiders: List<Text>,  // the companies that count as readers
+  column_count: Size,                 // how many columns its plan has
 }
   // Each place in a table has the cell for its own labels, and there's only one such cell. So
   // tables can't differ on whether it's hidden.
@@ -88,6 +90,10 @@ pub fn make_groups(all_trades: [Trade], plan: Plan, policy: Policy) -> List<Grou
       all_trades.filter(trade => trade.labels.first_items(plan.split_count) == group.split)
     every cell in group.cells { is_true_to(cell, own_trades, policy) }
       and (group.link is not none) == plan.has_link(own_trades, policy)
+      and group.policy == policy
+      and if policy.insiders {
+        every trade in own_trades { group.insiders.has(trade.company) }
+      }
   }
 
   trades_by_split = plan.split(all_trades)
@@ -101,13 +107,48 @@ fn make_group(split: [Text], group_trades: [Trade], plan: Plan, policy: Policy) 
   claim result.split == split
     and every cell in result.cells { is_true_to(cell, group_trades, policy) }
   claim (result.link is not none) == plan.has_link(group_trades, policy)
+  claim result.policy == policy
+  claim if policy.insiders {
+    every trade in group_trades { result.insiders.has(trade.company) }
+  }
 
   labels = List.filled_by(plan.columns.size, column => labels_in(group_trades, column))
   cells = make_cells(group_trades, labels, plan, policy)
   tables = plan.tables.map(axes => make_table(split, axes, labels, plan, cells))
   sums = tables.flat_map(table => table.sums())
   link = plan.find_link(group_trades, policy)
-  Group { split, link, cells: cells.values(), tables, sums, column_count: plan.columns.size }
+  insiders = if policy.insiders { trades.companies_in(group_trades) } else { [] }
+  Group {
+    split,
+    link,
+    cells: cells.values(),
+    tables,
+    sums,
+    policy,
+    insiders,
+    column_count: plan.columns.size,
+  }
+}
+
+// Returns what's left once a company has taken its own trades out of every figure. A cell that was
+// all its own is empty there. Any other hidden cell is sensitive, with its whole figure's margin.
+pub fn Group.seen_by(self, company: Text, is_hidden: [Bool]) -> Group {
+  claim result.tables == @tables and result.link == @link and result.cells.size == @cells.size
+  claim every at, cell in @cells {
+    rest = cell.value - cell.share_of(company)
+    result.cells[at].value == rest
+      and result.cells[at].is_sensitive() == (is_hidden[at] and rest > 0)
+      and if result.cells[at].margin is some(margin) { margin * 100 >= @policy.margin * cell.value }
+  }
+
+  cells = List.filled_by(@cells.size, at => {
+    cell = @cells[at]
+    rest = cell.value - cell.share_of(company)
+    margin: Figure? = if is_hidden[at] and rest > 0 { @policy.margin_for(cell.value) } else { none }
+    Cell { name: cell.name, coverage: cell.coverage, value: rest, margin }
+  })
+
+  Group { ..self, cells, insiders: [] }
 }
 
 // `labels` has the labels for each of the plan's columns.
