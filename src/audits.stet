@@ -66,7 +66,7 @@ pub type Audit {
 pub type Pass { group: ProofOnly<Group>, is_hidden: ProofOnly<List<Bool>>, at: Size }
   claim is_in_doubt(@group, @is_hidden, @at)
 
-// An audit that's finished. Tables can only be released from one of these.
+// An audit that's finished. Tables can't be approved without one of these.
 pub type Cleared { pub readonly audit: Audit }
   claim @audit.group.link is none
   claim every at, cell in @audit.group.cells {

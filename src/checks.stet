@@ -4,7 +4,8 @@
 // the cells that end up hidden don't depend on which solver is quickest. That matters, since two
 // releases that hid different cells could be laid side by side.
 import tasks
-import ./audits { Audit, Cleared, Pass }
+import ./audits { Audit, Cleared }
+import ./insiders { Approved, Check, Inquiry }
 import ./jobs { Jobs, Line, Place }
 import ./links { Link }
 import ./questions { Answer, Question }
@@ -33,7 +34,10 @@ type Reply = tasks.Within<Solvers.ask>
 // the answer proves too narrow, the suspect is faulty, and not just slow.
 type Answered { answer: Answer, suspect: Size }
 
-type Verdict { pass: Pass?, suspect: Size }
+type Verdict<P> { pass: P?, suspect: Size }
+
+// A cell whose range stays too narrow, though hiding more won't help.
+type Impasse { at: Size, suspect: Size }
 
 pub data Limits {
   jobs: Size,
@@ -42,7 +46,7 @@ pub data Limits {
   deadline: MonotonicTime,
 }
 
-pub type Outcome = passed(Cleared) | withheld(Reason)
+pub type Outcome = passed(Approved) | withheld(Reason)
 
 pub type Reason =
   | linked(Link)
@@ -85,41 +89,71 @@ pub fn check_groups<R: Owned, E>(
 }
 
 fn check_group(group: Group, rank: Size, limits: Limits) -> Outcome {
-  claim if result is :passed(cleared) {
-    cleared.audit.group == group and last Clock.monotonic() returned now and now < limits.deadline
+  claim if result is :passed(approved) {
+    approved.cleared.audit.group == group
+      and last Clock.monotonic() returned now
+      and now < limits.deadline
   }
 
   claim if group.link is some(link) { result is :withheld(:linked(named)) and named == link }
 
   if group.link is some(link) { return :withheld(:linked(link)) }
   time_left = limits.deadline - Clock.monotonic()
-  cleared = tasks.limit_waits(time_left, () => protect(group, rank, limits)) catch reason {
+  approved = tasks.limit_waits(time_left, () => protect(group, rank, limits)) catch reason {
     return :withheld(reason)
   }
 
-  if Clock.monotonic() < limits.deadline { :passed(cleared) } else { :withheld(:out_of_time) }
+  if Clock.monotonic() < limits.deadline { :passed(approved) } else { :withheld(:out_of_time) }
 }
 
-fn protect(group: Group, rank: Size, limits: Limits) -> Cleared {
+// Insiders come last, so they change nothing about what's hidden from other readers.
+fn protect(group: Group, rank: Size, limits: Limits) -> Approved {
+  proved require group.link is none
+  claim if succeeds {
+    result.cleared.audit.group == group
+      and last protect_from_public returned cleared
+      and result.usual == cleared.audit.is_hidden
+  }
+
+  finder = Finder.new(group)
+  var set_aside = List<Size>()
+  cleared = protect_from_public(group, finder, rank, limits, edit set_aside)
+  loop {
+    var inquiry = Inquiry.new(cleared)
+    check_insiders(edit inquiry, rank, limits, set_aside)
+    impasse = hide_from_insiders(edit inquiry, finder, rank, limits, set_aside)
+      else return inquiry.approved() else panic("every check has passed")
+    set_suspect_aside(edit set_aside, impasse, group, limits)
+  }
+}
+
+fn protect_from_public(
+  group: Group,
+  finder: Finder,
+  rank: Size,
+  limits: Limits,
+  edit set_aside: List<Size>,
+) -> Cleared {
   proved require group.link is none
   claim if succeeds { result.audit.group == group }
 
-  finder = Finder.new(group)
-  var audit = Audit.new(group), set_aside = List<Size>()
+  var audit = Audit.new(group)
   loop {
     suspects = check_pending(edit audit, rank, limits, set_aside)
     if audit.cleared() is some(cleared) { return cleared }
     if hide_more(edit audit, finder) { continue }
 
-    // A range that's narrower than the true one still fits the tables, so only now does it put a
-    // solver in doubt. The others start afresh, since cells may have been hidden for nothing.
-    set_aside.push(suspects[0])
-    if set_aside.size >= limits.solver_count {
-      fail Reason.too_narrow(group.cells[audit.pending()[0]].name)
-    }
-
+    impasse = Impasse { at: audit.pending()[0], suspect: suspects[0] }
+    set_suspect_aside(edit set_aside, impasse, group, limits)
     audit = Audit.new(group)
   }
+}
+
+// A range that's narrower than the true one still fits the tables, so only an impasse puts a solver
+// in doubt. The others then start afresh, since cells may have been hidden for nothing.
+fn set_suspect_aside(edit set_aside: List<Size>, impasse: Impasse, group: Group, limits: Limits) {
+  set_aside.push(impasse.suspect)
+  if set_aside.size >= limits.solver_count { fail Reason.too_narrow(group.cells[impasse.at].name) }
 }
 
 // Returns the suspect for each cell that doesn't pass.
@@ -160,6 +194,66 @@ fn hide_more(edit audit: Audit, finder: Finder) -> Bool {
   }
 
   has_hidden
+}
+
+// Asks about all the companies' pending ranges, several at a time.
+fn check_insiders(edit inquiry: Inquiry, rank: Size, limits: Limits, set_aside: [Size]) {
+  proved require inquiry.audit.group.link is none
+  claim inquiry.audit == old inquiry.audit and inquiry.usual == old inquiry.usual
+
+  verdicts = tasks.map(inquiry.pending(), max_tasks: limits.jobs * tasks_per_job, check => {
+    check_range(inquiry, check, rank, limits, set_aside)
+  })
+
+  for verdict in verdicts {
+    if verdict.pass is some(pass) { inquiry.record(pass) }
+  }
+}
+
+// Hides patterns around each pending cell until it passes. What's hidden from one company often
+// does for others, so the ranges are taken one by one, and each is checked again first.
+fn hide_from_insiders(
+  edit inquiry: Inquiry,
+  finder: Finder,
+  rank: Size,
+  limits: Limits,
+  set_aside: [Size],
+) -> Impasse? {
+  proved require inquiry.audit.group.link is none
+  claim inquiry.audit.group == old inquiry.audit.group and inquiry.usual == old inquiry.usual
+
+  for check in inquiry.pending() {
+    loop {
+      verdict = check_range(inquiry, check, rank, limits, set_aside)
+      if verdict.pass is some(pass) {
+        inquiry.record(pass)
+        break
+      }
+
+      more = finder.cells_to_hide(inquiry.view(check.company).audit, check.at)
+      if more.is_empty() { return Impasse { at: check.at, suspect: verdict.suspect } }
+      for cell in more { inquiry.hide(cell) }
+    }
+  }
+
+  none
+}
+
+fn check_range(
+  inquiry: Inquiry,
+  check: Check,
+  rank: Size,
+  limits: Limits,
+  set_aside: [Size],
+) -> Verdict<insiders.Pass> {
+  proved require inquiry.audit.group.link is none
+  claim if succeeds and result.pass is some(pass) { pass.is_for(inquiry) }
+
+  give_way()
+  view = inquiry.view(check.company)
+  place = Place { rank, at: check.at, company: check.company }
+  answered = get_answer(view.audit, place, limits, set_aside)
+  Verdict { pass: view.judge(check.at, answered.answer), suspect: answered.suspect }
 }
 
 // Lets other groups hear from their solvers during a long computation, and notices the deadline.

@@ -61,8 +61,8 @@ fn harmless() -> Group { samples.group_of(["60 60"]) }
 
 fn summary(outcome: Outcome) -> Text {
   match outcome {
-    :passed(cleared) =>
-      cleared.audit.is_hidden.map(hidden => if hidden { "x" } else { "." }).join("")
+    :passed(approved) =>
+      approved.cleared.audit.is_hidden.map(hidden => if hidden { "x" } else { "." }).join("")
     :withheld(reason) => reason.message()
   }
 }
@@ -266,4 +266,53 @@ test "the order in which solvers answer changes nothing" {
 test "a round may have more questions than are in line at a time" {
   expect run([two_rows(32)], [:takes(1s)], jobs: 1)
     == ["{"x".repeat(32)}.".repeat(2) + ".".repeat(33)]
+}
+
+// A and B can each work out the other's cell, until the third column is hidden too. Before that,
+// the questions have 2 unknowns and then 4. A company's have 3, and then 5.
+fn rivals() -> Group { samples.rivals_in(["A1000 B800 2700", "1500 1500 2700"]) }
+
+// It has no sensitive cell, so all its questions are for a company.
+fn pair() -> Group { samples.rivals_in(["A600+B400 1500", "1500 1500"]) }
+
+const rivals_passed = "xxx.xxx....."
+
+test "more cells are hidden until every company's checks pass" {
+  expect run([rivals(), pair()], [:takes(1s)], each(1, 2, 5)) == [rivals_passed, one_passed]
+}
+
+test "a timeout or a wrong answer never passes a company's check" {
+  expect run([rivals()], [:hangs_on(3)]) == ["no answer for a=0, b=1: solver 1 timed out"]
+  expect run([pair()], [:takes(11s)]) == ["no answer for a=0, b=0: solver 1 timed out"]
+  expect run([pair()], [:crashes, :lies])
+    == ["no answer for a=0, b=0: solver 1 crashed; solver 2 gave figures that don't fit the tables"]
+}
+
+test "one sound solver is enough against insiders" {
+  var manners = List.filled_by(each(1, 2), _ => each(any_fault(), :hangs_on(3)))
+  manners.insert(each(0..=manners.size), :takes(1s))
+  expect run([rivals(), pair()], manners) == [rivals_passed, one_passed]
+}
+
+test "companies are checked at the same time, within the limit on jobs" {
+  jobs = each(1, 2, 5)
+  group = samples.rivals_in(["A60+B40 150 150", "150 C60+D40 150", "150 150 E60+F40"])
+  expect run([group], [:takes(1s)], jobs) == [three_passed]
+  expect Load.peak() == jobs
+}
+
+test "a group that's stuck on a company's check holds up neither the deadline nor another" {
+  start = Clock.monotonic()
+  expect run([rivals(), one()], [:hangs_on(3)], jobs: 4, time: 8s) == [late, one_passed]
+  expect 8s <= Clock.monotonic() - start < 8.5s
+}
+
+test "whatever goes wrong, a group passes against insiders with the same cells or is withheld" {
+  results = simulate(() => run([rivals(), pair()], [:takes(1s), :takes(2s)], jobs: 3, time: 60s))
+  for index, expected in [rivals_passed, one_passed] {
+    result = results[index]
+    expect result == expected or result == late or result.starts_with("no answer for")
+  }
+
+  expect Load.peak() <= 3
 }

@@ -2,8 +2,9 @@
 import sorted { SortedMap }
 import tasks { Notify }
 
-// Where a question stands in line: by its group's rank, and then by its cell.
-pub data Place { rank: Size, at: Size }
+// Where a question stands in line: by its group's rank, then by its cell, and then by any company
+// that it's asked for.
+pub data Place { rank: Size, at: Size, company: Text = "" }
 
 pub Place is Ordered
 

@@ -41,6 +41,7 @@ data Release {
   out: cli.File,               // a new or empty folder for the tables
   dominance: Percent = 70,     // the share at which one company dominates a figure
   margin: Percent = 15,        // how far each way such a figure has to stay in doubt
+  insiders: Bool,              // also keep figures from companies that know their own trades
   solvers: List<cli.Setting>,  // a solver to use. Repeat it for spares, which are tried in order
   jobs: Jobs = 4,              // how many solvers may run at once
   timeout: Duration = 30s,     // how long a solver gets for one question
@@ -92,7 +93,12 @@ fn release(trades_file: Path, options: Release) -> u8 {
 fn read_groups(trades_file: Path, options: Release) -> List<Group> {
   plan = Plan.new(options.tables, options.splits)
   all_trades = trades.read(io.read_text(trades_file), plan.columns)
-  policy = Policy { dominance: options.dominance, margin: options.margin }
+  policy = Policy {
+    dominance: options.dominance,
+    margin: options.margin,
+    insiders: options.insiders,
+  }
+
   plan.refuse_common_links(all_trades, policy)
   tables.make_groups(all_trades, plan, policy)
 }
@@ -104,12 +110,12 @@ fn publish(folder: Path, group: Group, outcome: Outcome) -> List<Entry> {
     file_name = releases.file_name(table)
     match outcome {
       :withheld(reason) => Entry { status: :withheld, file_name, detail: reason.message() }
-      :passed(cleared) => {
-        releases.save(folder, cleared, index) catch e {
+      :passed(approved) => {
+        releases.save(folder, approved, index) catch e {
           return Entry { status: :unsaved, file_name, detail: "{e.reason}" }
         }
 
-        Entry { status: :released, file_name, detail: reports.hidden_counts(cleared.audit, table) }
+        Entry { status: :released, file_name, detail: reports.hidden_counts(approved, table) }
       }
     }
   })

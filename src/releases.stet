@@ -4,6 +4,7 @@ import error
 import io
 import system
 import ./audits { Audit, Cleared }
+import ./insiders { Approved }
 import ./tables { Table }
 
 const hidden_mark = "x"
@@ -44,15 +45,16 @@ spec fn is_entry(found: [u8], audit: Audit, at: Size) -> Bool {
 // That's apart from any mark that stops a spreadsheet from running it as a formula.
 spec fn reads_as(found: [u8], expected: Str) -> Bool { csv.reads_back_as(found, expected, true) }
 
-// Saves one of the cleared group's tables, whole or not at all.
-pub fn save(folder: Path, cleared: Cleared, index: Size) {
+// Saves one of the approved group's tables, whole or not at all.
+pub fn save(folder: Path, approved: Approved, index: Size) {
   claim never uses files except [io.save_new]
   claim before io.save_new(_, text, _) {
-    cleared.audit.group.tables.get(index) is some(table) and shows(text, cleared.audit, table)
+    approved.cleared.audit.group.tables.get(index) is some(table)
+      and shows(text, approved.cleared.audit, table)
   }
 
-  name = file_name(cleared.audit.group.tables[index])
-  io.save_new("{folder}/{name}", to_csv(cleared, index))
+  name = file_name(approved.cleared.audit.group.tables[index])
+  io.save_new("{folder}/{name}", to_csv(approved.cleared, index))
 }
 
 fn to_csv(cleared: Cleared, index: Size) -> Text {

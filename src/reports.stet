@@ -1,6 +1,6 @@
 // Tells the operator what became of each table.
 import printf
-import ./audits { Audit }
+import ./insiders { Approved }
 import ./tables { Table }
 
 pub table Status | exit_code: u8 {
@@ -11,11 +11,14 @@ pub table Status | exit_code: u8 {
 
 pub data Entry { status: Status, file_name: Text, detail: Text }
 
-pub fn hidden_counts(audit: Audit, table: Table) -> Text {
+pub fn hidden_counts(approved: Approved, table: Table) -> Text {
+  audit = approved.cleared.audit
   shown = table.grid.flat_map(row => row)
   sensitive = shown.count(at => audit.group.cells[at].is_sensitive())
-  hidden = shown.count(at => audit.is_hidden[at])
-  "{shown.size} cells, {sensitive} sensitive, {hidden - sensitive} more hidden"
+  usual = shown.count(at => approved.usual[at])
+  counts = "{shown.size} cells, {sensitive} sensitive, {usual - sensitive} more hidden"
+  if not audit.group.policy.insiders { return counts }
+  "{counts}, {shown.count(at => audit.is_hidden[at]) - usual} more against insiders"
 }
 
 pub fn to_text(entries: [Entry]) -> Text {
