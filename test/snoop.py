@@ -5,6 +5,8 @@ It shares no code or method with the program. Two tables that share their produc
 network, in which trade flows from partners through products to ports, so a maximum flow says how
 far a hidden figure can move.
 
+For tables that were released with --insiders, it also plays each company.
+
 Usage: snoop.py [TRADES PRODUCTS PARTNERS]
 """
 import csv
@@ -84,6 +86,20 @@ def movable(hidden, cell, source, sink, limit):
     return moved
 
 
+def doubt_missing(hidden, with_trade, cell, margin):
+    """Says which way, if any, a hidden cell can't move far enough."""
+    tail, head = cell
+    if movable(hidden, cell, head, tail, margin) < margin:
+        return "higher"
+
+    # It may fall short of the margin only if it would with every other figure hidden too.
+    limit = min(margin, hidden[cell] - 1)
+    fall = movable(hidden, cell, tail, head, limit)
+    if fall < limit and fall != movable(with_trade, cell, tail, head, limit):
+        return "lower"
+    return None
+
+
 def check_year(trades, entries, margin_percent):
     shares = true_shares(trades)
     assert shares.keys() <= entries.keys(), "a cell is missing"
@@ -101,16 +117,39 @@ def check_year(trades, entries, margin_percent):
     for edge in sensitive:
         assert edge in hidden, f"{edge} is published"
         margin = -(-values[edge] * margin_percent // 100)
-        tail, head = edge
-        assert movable(hidden, edge, head, tail, margin) == margin, f"{edge} can't be much higher"
-
-        # It may fall short of the margin only if it would with every other figure hidden too.
-        limit = min(margin, values[edge] - 1)
-        fall = movable(hidden, edge, tail, head, limit)
-        if fall < limit:
-            most = movable(with_trade, edge, tail, head, limit)
-            assert fall == most, f"{edge} can't be much lower"
+        way = doubt_missing(hidden, with_trade, edge, margin)
+        assert not way, f"{edge} can't be much {way}"
     return len(sensitive)
+
+
+def leaks(shares, hidden, margin_percent, company):
+    """Yields each cell that's kept from the company, but that it can read or narrow down."""
+    others = {edge: each.total() - each[company] for edge, each in shares.items()}
+    with_trade = {edge: value for edge, value in others.items() if value > 0}
+    unknown = {edge: value for edge, value in with_trade.items() if edge in hidden}
+    for edge in with_trade:
+        whole = shares[edge].total()
+        rivals = [share for name, share in shares[edge].items() if name != company and share > 0]
+        if max(rivals) * 100 >= 70 * whole or (len(rivals) == 1 and shares[edge][company] > 0):
+            margin = -(-whole * margin_percent // 100)
+            if edge not in hidden or doubt_missing(unknown, with_trade, edge, margin):
+                yield edge
+
+
+def check_insiders(trades, entries, usual_entries, margin_percent):
+    shares = true_shares(trades)
+    companies = sorted({trade["company"] for trade in trades})
+    hidden = {edge for edge, entry in entries.items() if entry == "x"}
+    for company in companies:
+        leak = next(leaks(shares, hidden, margin_percent, company), None)
+        assert not leak, f"{company} can narrow down {leak}"
+
+    least = {edge for edge, entry in usual_entries.items() if entry == "x"}
+    least |= {edge for edge, each in shares.items() if len(+each) == 2}
+    assert least <= hidden, "a cell has to be hidden and isn't"
+    assert least == hidden or any(
+        any(leaks(shares, least, margin_percent, company)) for company in companies
+    ), "tables that were already safe have changed"
 
 
 def joining_trades(trades):
@@ -127,7 +166,7 @@ def joining_trades(trades):
     ]
 
 
-def release(trades, folder, margin_percent):
+def release(trades, folder, margin_percent, *options):
     """Returns the command's exit code."""
     with open("trades.csv", "w") as file:
         writer = csv.DictWriter(file, trades[0].keys())
@@ -135,11 +174,12 @@ def release(trades, folder, margin_percent):
         writer.writerows(trades)
     return subprocess.call(
         [PROGRAM, "release", "trades.csv", "--each=year", "--table=product,partner"]
-        + ["--table=product,port", f"--margin={margin_percent}", f"--out={folder}"]
+        + ["--table=product,port", f"--margin={margin_percent}", f"--out={folder}", *options]
     )
 
 
-def check_release(seed, trade_count, products, partners, margin_percent, divisor=1):
+def invent(seed, trade_count, products, partners, divisor):
+    """Returns the trades, and those of each year."""
     text = subprocess.check_output(
         [PROGRAM, "invent", f"--seed={seed}", f"--trades={trade_count}"]
         + [f"--products={products}", f"--partners={partners}"],
@@ -150,7 +190,11 @@ def check_release(seed, trade_count, products, partners, margin_percent, divisor
     for trade in trades:
         trade["value"] = -(-int(trade["value"]) // divisor)
         by_year[trade["year"]].append(trade)
+    return trades, by_year
 
+
+def check_release(seed, trade_count, products, partners, margin_percent, divisor=1):
+    trades, by_year = invent(seed, trade_count, products, partners, divisor)
     folder = f"out{seed}"
     joining = {year: joining_trades(by_year[year]) for year in by_year}
     unlinked = {year for year in by_year if not joining[year]}
@@ -172,6 +216,19 @@ def check_release(seed, trade_count, products, partners, margin_percent, divisor
     assert checked > 0, "nothing was sensitive"
 
 
+def check_release_against_insiders(seed, trade_count, products, partners, margin_percent, divisor):
+    trades, by_year = invent(seed, trade_count, products, partners, divisor)
+    usual, safer, reordered = f"usual{seed}", f"safer{seed}", f"reordered{seed}"
+    assert release(trades, usual, margin_percent) == 0
+    assert release(trades, safer, margin_percent, "--insiders") == 0
+    assert release(trades[::-1], reordered, margin_percent, "--insiders", "--jobs=1") == 0
+    for year, own in by_year.items():
+        entries = released_entries(safer, year)
+        assert entries == released_entries(reordered, year), "the order or the jobs mattered"
+        check_year(own, entries, margin_percent)
+        check_insiders(own, entries, released_entries(usual, year), margin_percent)
+
+
 if len(sys.argv) > 1:
     check_release(1, *sys.argv[1:], 15)
 else:
@@ -183,3 +240,7 @@ else:
     for seed in range(25, 37):
         divisor = (400, 99999)[seed // 2 % 2]
         check_release(seed, (60, 300)[seed % 2], 10, 8, (15, 50, 100)[seed % 3], divisor)
+
+    for seed in range(1, 7):
+        trade_count, divisor = ((3000, 1), (300, 1), (300, 400))[(seed - 1) // 2]
+        check_release_against_insiders(seed, trade_count, 10, 8, (100, 15, 50)[seed % 3], divisor)
