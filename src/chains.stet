@@ -23,8 +23,12 @@ pub type Chain {
   next: Map<Size, Size>,  // the junction that each cell flows into
 }
 
-// Returns every longest chain of three or more of the group's tables, once in each direction.
-pub fn find(group: Group) -> List<Chain> {
+// A cell that has trade, and the junctions that it flows between. Junctions count from 1 here, and
+// 0 stands for where the whole chain starts and ends.
+pub data Edge { at: Size, from: Size, to: Size }
+
+// Returns every longest chain of the group's tables, once in each direction, unless it's too short.
+pub fn find(group: Group, min_tables: Size) -> List<Chain> {
   var steps = List<Step>()
   for table, shown in group.tables {
     steps.push(Step { table, from: shown.axes.rows, to: shown.axes.columns })
@@ -34,7 +38,7 @@ pub fn find(group: Group) -> List<Chain> {
   steps
     .filter(first => not steps.any(step => step.leads_to(first)))
     .flat_map(first => routes_from(first, steps))
-    .filter(route => route.size >= 3)
+    .filter(route => route.size >= min_tables)
     .map(route => Chain.along(route, group))
 }
 
@@ -66,6 +70,20 @@ fn Chain.add(edit self, group: Group, sum: Size, is_split: Bool) {
   for cell in ins { @next[cell] = @junctions.size }
   @junctions.push(Junction { sum, is_split, ins, outs })
 }
+
+pub fn Chain.edges(self) -> List<Edge> {
+  var edges = @junctions.first_items(1).map(first => Edge { at: first.ins[0], from: 0, to: 1 })
+  for number, junction in @junctions {
+    for at in junction.outs {
+      to = if @next.get(at) is some(next) { next + 1 } else { 0 }
+      edges.push(Edge { at, from: number + 1, to })
+    }
+  }
+
+  edges
+}
+
+pub fn Chain.junction_count(self) -> Size { @junctions.size }
 
 // Returns the best cut for each total that has one above its floor.
 pub fn Chain.cuts(self, floors: [Int]) -> List<Cut> {

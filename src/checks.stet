@@ -4,12 +4,13 @@
 // the cells that end up hidden don't depend on which solver is quickest. That matters, since two
 // releases that hid different cells could be laid side by side.
 import tasks
-import ./audits { Audit, Cleared }
-import ./insiders { Approved, Check, Inquiry }
+import ./audits { Audit, Cleared, Pass }
+import ./insiders { Approved, Check, Inquiry, View }
 import ./jobs { Jobs, Line, Place }
 import ./links { Link }
 import ./questions { Answer, Question }
 import ./rectangles { Finder }
+import ./shifts { Shifter }
 import ./solvers { Solvers }
 import ./tables { Group }
 
@@ -34,7 +35,7 @@ type Reply = tasks.Within<Solvers.ask>
 // the answer proves too narrow, the suspect is faulty, and not just slow.
 type Answered { answer: Answer, suspect: Size }
 
-type Verdict<P> { pass: P?, suspect: Size }
+type Verdict { pass: Pass?, suspect: Size }
 
 // A cell whose range stays too narrow, though hiding more won't help.
 type Impasse { at: Size, suspect: Size }
@@ -118,10 +119,14 @@ fn protect(group: Group, rank: Size, limits: Limits) -> Approved {
   finder = Finder.new(group)
   var set_aside = List<Size>()
   cleared = protect_from_public(group, finder, rank, limits, edit set_aside)
+  if group.insiders.is_empty() { return Approved.without_insiders(cleared) }
+
+  shifter = Shifter.new(group)
   loop {
     var inquiry = Inquiry.new(cleared)
+    pass_unaided(edit inquiry, shifter)
     check_insiders(edit inquiry, rank, limits, set_aside)
-    impasse = hide_from_insiders(edit inquiry, finder, rank, limits, set_aside)
+    impasse = hide_from_insiders(edit inquiry, finder, shifter, rank, limits, set_aside)
       else return inquiry.approved() else panic("every check has passed")
     set_suspect_aside(edit set_aside, impasse, group, limits)
   }
@@ -196,17 +201,37 @@ fn hide_more(edit audit: Audit, finder: Finder) -> Bool {
   has_hidden
 }
 
+// Passes the companies' ranges that the command's own figures show to be wide enough.
+fn pass_unaided(edit inquiry: Inquiry, shifter: Shifter) {
+  claim inquiry.audit == old inquiry.audit and inquiry.usual == old inquiry.usual
+
+  for company, checks in inquiry.pending().group_by(check => check.company) {
+    view = inquiry.view(company)
+    for check in checks {
+      if judge_unaided(view, check.at, shifter) is some(pass) { inquiry.record(pass) }
+    }
+  }
+}
+
+fn judge_unaided(view: View, at: Size, shifter: Shifter) -> insiders.Pass? {
+  give_way()
+  view.judge(at, try shifter.answer(view.audit, at))
+}
+
 // Asks about all the companies' pending ranges, several at a time.
 fn check_insiders(edit inquiry: Inquiry, rank: Size, limits: Limits, set_aside: [Size]) {
   proved require inquiry.audit.group.link is none
   claim inquiry.audit == old inquiry.audit and inquiry.usual == old inquiry.usual
 
-  verdicts = tasks.map(inquiry.pending(), max_tasks: limits.jobs * tasks_per_job, check => {
-    check_range(inquiry, check, rank, limits, set_aside)
+  passes = tasks.map(inquiry.pending(), max_tasks: limits.jobs * tasks_per_job, check => {
+    give_way()
+    Check { company, at } = check
+    view = inquiry.view(company)
+    view.judge(at, get_answer(view.audit, Place { rank, at, company }, limits, set_aside).answer)
   })
 
-  for verdict in verdicts {
-    if verdict.pass is some(pass) { inquiry.record(pass) }
+  for verdict in passes {
+    if verdict is some(pass) { inquiry.record(pass) }
   }
 }
 
@@ -215,6 +240,7 @@ fn check_insiders(edit inquiry: Inquiry, rank: Size, limits: Limits, set_aside: 
 fn hide_from_insiders(
   edit inquiry: Inquiry,
   finder: Finder,
+  shifter: Shifter,
   rank: Size,
   limits: Limits,
   set_aside: [Size],
@@ -223,37 +249,27 @@ fn hide_from_insiders(
   claim inquiry.audit.group == old inquiry.audit.group and inquiry.usual == old inquiry.usual
 
   for check in inquiry.pending() {
+    Check { company, at } = check
     loop {
-      verdict = check_range(inquiry, check, rank, limits, set_aside)
-      if verdict.pass is some(pass) {
+      view = inquiry.view(company)
+      if judge_unaided(view, at, shifter) is some(pass) {
         inquiry.record(pass)
         break
       }
 
-      more = finder.cells_to_hide(inquiry.view(check.company).audit, check.at)
-      if more.is_empty() { return Impasse { at: check.at, suspect: verdict.suspect } }
+      answered = get_answer(view.audit, Place { rank, at, company }, limits, set_aside)
+      if view.judge(at, answered.answer) is some(pass) {
+        inquiry.record(pass)
+        break
+      }
+
+      more = finder.cells_to_hide(view.audit, at)
+      if more.is_empty() { return Impasse { at, suspect: answered.suspect } }
       for cell in more { inquiry.hide(cell) }
     }
   }
 
   none
-}
-
-fn check_range(
-  inquiry: Inquiry,
-  check: Check,
-  rank: Size,
-  limits: Limits,
-  set_aside: [Size],
-) -> Verdict<insiders.Pass> {
-  proved require inquiry.audit.group.link is none
-  claim if succeeds and result.pass is some(pass) { pass.is_for(inquiry) }
-
-  give_way()
-  view = inquiry.view(check.company)
-  place = Place { rank, at: check.at, company: check.company }
-  answered = get_answer(view.audit, place, limits, set_aside)
-  Verdict { pass: view.judge(check.at, answered.answer), suspect: answered.suspect }
 }
 
 // Lets other groups hear from their solvers during a long computation, and notices the deadline.

@@ -316,3 +316,9 @@ test "whatever goes wrong, a group passes against insiders with the same cells o
 
   expect Load.peak() <= 3
 }
+
+test "no solver is asked about a company's range that the command can show by itself" {
+  group = samples.rivals_in(["A60+B40 C60+D40", "E60+F40 G60+H40"])
+  expect run([group], [:crashes]) == [one_passed]
+  expect Solvers.ask never called
+}

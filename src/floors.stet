@@ -29,7 +29,7 @@ pub spec fn are_floors(group: Group, floors: [Int]) -> Bool {
 pub fn find(group: Group) -> List<Int> {
   claim are_floors(group, result)
 
-  all_chains = chains.find(group)
+  all_chains = chains.find(group, min_tables: 3)
   var floors: List<Int> = group.cells.map(cell => min(cell.value, 1))
   loop {
     earlier = copy floors

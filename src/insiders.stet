@@ -95,6 +95,13 @@ pub type Approved { pub readonly cleared: Cleared, pub readonly usual: List<Bool
     }
   }
 
+pub fn Approved.without_insiders(take cleared: Cleared) -> Approved {
+  proved require cleared.audit.group.insiders.is_empty()
+  claim result.cleared == old cleared and result.usual == old cleared.audit.is_hidden
+
+  Approved { usual: cleared.audit.is_hidden, cleared }
+}
+
 // Starts from the cells that any reader needs hidden, and those of two companies.
 pub fn Inquiry.new(cleared: Cleared) -> Inquiry {
   claim result.audit.group == cleared.audit.group and result.usual == cleared.audit.is_hidden

@@ -1,0 +1,38 @@
+import ./samples { Layout, SmallTrades }
+import ./simplex
+
+test "it moves just the margin, around the nearest rectangle" {
+  var audit = Audit.new(samples.group_of(["100* 60 60", "60 60 60"]))
+  for at in [1, 2, 4, 5, 6] { audit.hide(at) }
+  expect Shifter.new(audit.group).answer(audit, 0)
+    == Answer { lowest: [84, 74, 59, 74, 44, 59], highest: [114, 44, 59, 44, 74, 59] }
+}
+
+test "several paths can add up to the margin" {
+  (width, is_enough) = each((8, false), (9, true))
+  var audit = Audit.new(samples.group_of(["100* 8 {width}", "60 60 60"]))
+  for at in [1, 2, 4, 5, 6] { audit.hide(at) }
+  expect (Shifter.new(audit.group).answer(audit, 0) is not none) == is_enough
+}
+
+// Each bit of `published` leaves some of the cells in print.
+test "its answers pass, and in one chain it has one whenever the solver's passes" (
+  small_trades: SmallTrades,
+  layout: Layout,
+  published: u16,
+) {
+  var audit = Audit.new(samples.small_group(small_trades, layout))
+  for at, cell in copy audit.group.cells {
+    if cell.value > 0 and ((published >> (at % 16)) & 1) == 0 { audit.hide(at) }
+  }
+
+  shifter = Shifter.new(audit.group)
+  for at in audit.pending() {
+    if shifter.answer(audit, at) is some(answer) {
+      expect audit.judge(at, answer) is not none
+    } else if layout is :single | :pair | :chain {
+      solved = simplex.solve(audit.question(at)) else panic("the true figures are a solution")
+      expect audit.judge(at, solved) is none
+    }
+  }
+}
