@@ -28,7 +28,7 @@ pub spec fn is_rock_bottom(group: Group, at: Int, figure: Int) -> Bool {
 
 // Whether the cell could, for all that a reader can tell, be a whole margin higher, and also either
 // a whole margin lower or as low as any hiding could make it seem.
-pub spec fn is_in_doubt(group: Group, is_hidden: [Bool], at: Int) -> Bool {
+spec fn is_in_doubt(group: Group, is_hidden: [Bool], at: Int) -> Bool {
   group.cells.get(at) is some(cell)
     and cell.margin is some(margin)
     and any lower: [Int] {
@@ -178,13 +178,30 @@ pub fn Audit.accepts(self, answer: Answer) -> Bool {
 
 // Returns a pass if the answer shows that the cell's range is wide enough.
 pub fn Audit.judge(self, at: Size, answer: Answer) -> Pass? {
-  claim if result is some(pass) { pass.is_for(self) and is_in_doubt(@group, @is_hidden, at) }
+  claim if result is some(pass) { pass.is_for(self) }
+
+  _ = try @ends(at, answer)
+  Pass { group: proof_only(@group), is_hidden: proof_only(@is_hidden), at }
+}
+
+// Returns every cell's figure at each end of the answer, if those are far enough apart for this
+// one.
+pub fn Audit.ends(self, at: Size, answer: Answer) -> (List<Int>, List<Int>)? {
+  claim if result is some((lower, higher)) {
+    cell = @group.cells[at]
+    could_be(@group, @is_hidden, lower)
+      and could_be(@group, @is_hidden, higher)
+      and cell.margin is some(margin)
+      and lower[at] <= cell.value
+      and (lower[at] <= cell.value - margin or is_rock_bottom(@group, at, lower[at]))
+      and higher[at] >= cell.value + margin
+  }
 
   (value, reach) = (@group.cells[at].value, @reach_needed(at))
   lower = try @figures_from(answer.lowest)
   higher = try @figures_from(answer.highest)
   if lower[at] > value - reach.below or higher[at] < value + reach.above { return none }
-  Pass { group: proof_only(@group), is_hidden: proof_only(@is_hidden), at }
+  (lower, higher)
 }
 
 pub spec fn Pass.is_for(self, audit: Audit) -> Bool {

@@ -123,7 +123,11 @@ fn protect(group: Group, rank: Size, limits: Limits) -> Approved {
 
   shifter = Shifter.new(group)
   loop {
-    var inquiry = Inquiry.new(cleared)
+    var inquiry = Inquiry.new(cleared, (audit, at) => {
+      give_way()
+      shifter.answer(audit, at)
+    })
+
     pass_unaided(edit inquiry, shifter)
     check_insiders(edit inquiry, rank, limits, set_aside)
     impasse = hide_from_insiders(edit inquiry, finder, shifter, rank, limits, set_aside)

@@ -102,9 +102,12 @@ pub fn Approved.without_insiders(take cleared: Cleared) -> Approved {
   Approved { usual: cleared.audit.is_hidden, cleared }
 }
 
-// Starts from the cells that any reader needs hidden, and those of two companies.
-pub fn Inquiry.new(cleared: Cleared) -> Inquiry {
-  claim result.audit.group == cleared.audit.group and result.usual == cleared.audit.is_hidden
+// Starts from the cells that any reader needs hidden, and those of two companies. `propose` may
+// answer for a sensitive cell's range, which saves checking it for most companies.
+pub fn Inquiry.new<E>(cleared: Cleared, propose: fn(Audit, Size) -> Answer? fails E) -> Inquiry {
+  claim if succeeds {
+    result.audit.group == cleared.audit.group and result.usual == cleared.audit.is_hidden
+  }
 
   group = cleared.audit.group
   var audit = cleared.audit
@@ -113,13 +116,56 @@ pub fn Inquiry.new(cleared: Cleared) -> Inquiry {
   }
 
   var pending = Set<Check>()
-  for at, cell in group.cells {
-    for company in cell.kept_from(group.insiders, group.policy) {
-      pending.add(Check { company, at })
-    }
+  for at in 0..group.cells.size {
+    for company in companies_to_check(audit, at, propose) { pending.add(Check { company, at }) }
   }
 
   Inquiry { audit, usual: cleared.audit.is_hidden, pending }
+}
+
+// A sensitive cell is kept from nearly every company. But figures that put it in doubt for other
+// readers do so for a company too, unless they go against its own trades.
+fn companies_to_check<E>(
+  audit: Audit,
+  at: Size,
+  propose: fn(Audit, Size) -> Answer? fails E,
+) -> List<Text> {
+  claim every company in audit.group.insiders {
+    if succeeds and audit.group.cells[at].is_kept_from(company, audit.group.policy) {
+      result.has(company) or is_in_doubt(audit.group, audit.is_hidden, company, at)
+    }
+  }
+
+  group = audit.group
+  cell = group.cells[at]
+  if cell.dominators(group.policy).is_empty() {
+    return cell.kept_from(cell.shares.keys(), group.policy)
+  }
+
+  if propose(audit, at) is some(answer) and audit.ends(at, answer) is some((lower, higher)) {
+    return cell.kept_from(ruling_out(group, lower) + ruling_out(group, higher), group.policy)
+  }
+
+  cell.kept_from(group.insiders, group.policy)
+}
+
+// Returns the companies whose own trades tell them that these figures aren't the real ones.
+fn ruling_out(group: Group, figures: [Int]) -> List<Text> {
+  claim every company: Text {
+    if floors.is_conceivable(group, figures) and not result.has(company) {
+      fit_shares(group, company, figures)
+    }
+  }
+
+  var companies = List<Text>()
+  for at, cell in group.cells {
+    if figures[at] == cell.value { continue }
+    for company, share in cell.shares {
+      if share >= min(figures[at], cell.value) { companies.push(company) }
+    }
+  }
+
+  companies
 }
 
 // The checks that have yet to pass, by company and then by cell.

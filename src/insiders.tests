@@ -1,5 +1,6 @@
 import ./questions { Equation }
 import ./samples
+import ./shifts { Shifter }
 import ./simplex
 import ./cells
 
@@ -17,7 +18,8 @@ fn inquiry_into(rows: [Str], hidden: [Size] = square, margin: cells.Percent = 15
     audit.record(audit.judge(at, solved(audit, at)) else panic("it's safe from other readers"))
   }
 
-  Inquiry.new(audit.cleared() else panic("every cell has passed"))
+  cleared = audit.cleared() else panic("every cell has passed")
+  Inquiry.new(cleared, (public, at) => Shifter.new(public.group).answer(public, at))
 }
 
 // Asks about every check, and names those that don't pass.
@@ -71,4 +73,25 @@ test "a question says only what its company knows" {
 test "an answer that only fits what other readers know passes nothing" {
   inquiry = inquiry_into(["A1000 B200+C75+D75 2700", "1500 1500 2700"])
   expect inquiry.view("B").judge(0, solved(inquiry.audit, 0)) is none
+}
+
+// Raising A's cell takes 150 from its neighbor's 351. B can tell if that's all but its own share.
+test "figures that do for other readers settle a cell for each company that can't rule them out" {
+  expect inquiry_into(["A1000 B200+C75+D76 2700", "1500 1500 2700"]).pending() == []
+  expect inquiry_into(["A1000 B201+C75+D75 2700", "1500 1500 2700"]).pending()
+    == [Check { company: "B", at: 0 }]
+}
+
+test "a proposal that's missing, too narrow or wrong settles nothing" {
+  cleared = inquiry_into(["A1000 1500 2700", "1500 1500 2700"]).audit.cleared()
+    else panic("every cell has passed")
+  truth: List<Int> = [999, 1499, 1499, 1499]
+  proposal: Answer? = each(
+    none,
+    Answer { lowest: truth, highest: truth },
+    Answer { lowest: [0, 1499, 1499, 1499], highest: [9999, 1499, 1499, 1499] },
+  )
+
+  expect Inquiry.new(cleared, (_, _) => proposal).pending().map(check => check.company)
+    == ["X", "Y", "Z"]
 }

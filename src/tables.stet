@@ -24,6 +24,10 @@ pub type Group {
     every earlier in @cells[..at] { earlier.coverage != cell.coverage }
   }
 
+  claim every cell in @cells {
+    if cell.margin is some(margin) { margin * 100 >= @policy.margin * cell.value }
+  }
+
   claim @sums == @tables.flat_map(table => table.sums())
 
   // The sums say just what the rows and columns of the tables do.
