@@ -1,6 +1,11 @@
+import random
 import sim
-import ./samples
+import ./cells { Percent, Policy }
+import ./plans { Plan }
+import ./questions { Equation }
+import ./samples { Layout }
 import ./simplex
+import ./trades { Trade }
 
 type Manner =
   | takes(Duration)
@@ -321,4 +326,98 @@ test "no solver is asked about a company's range that the command can show by it
   group = samples.rivals_in(["A60+B40 C60+D40", "E60+F40 G60+H40"])
   expect run([group], [:crashes]) == [one_passed]
   expect Solvers.ask never called
+}
+
+// A company's share of each cell, counted straight from the trades. No two columns share a label.
+fn counted_shares(group: Group, all_trades: [Trade], company: Str) -> List<Int> {
+  group.cells.map(cell => {
+    all_trades.sum(trade => {
+      is_in = cell.coverage.all(label => label == "Total" or trade.labels.has(label))
+      if is_in and trade.company == company { trade.value } else { 0 }
+    })
+  })
+}
+
+// The lowest and the highest that a cell can seem to a company with these shares. Each unknown is
+// what a cell has beyond the least that the company knows it to have.
+fn range_for(group: Group, shares: [Int], is_hidden: [Bool], target: Size) -> (Int, Int) {
+  is_unknown =
+    List.filled_by(shares.size, at => is_hidden[at] and shares[at] < group.cells[at].value)
+  least = List.filled_by(shares.size, at => if is_unknown[at] {
+    shares[at] + 1
+  } else {
+    group.cells[at].value
+  })
+
+  if not is_unknown[target] { return (least[target], least[target]) }
+
+  equations = group.sums.map(sum => Equation {
+    plus: sum.parts.filter(part => is_unknown[part]),
+    minus: [sum.total].filter(total => is_unknown[total]),
+    equals: least[sum.total] - sum.parts.sum(part => least[part]),
+  })
+
+  answer = simplex.solve(Question { unknowns: shares.size, equations, target, ceiling: 1 << 40 })
+    else panic("the true figures are a solution")
+  (least[target] + answer.lowest[target], least[target] + answer.highest[target])
+}
+
+fn is_too_narrow(
+  group: Group,
+  shares: [List<Int>],
+  is_hidden: [Bool],
+  company: Size,
+  at: Size,
+) -> Bool {
+  value = group.cells[at].value
+  others =
+    (shares[..company] + shares[company + 1..]).map(each => each[at]).filter(share => share > 0)
+  is_kept = others.any(share => share * 100 >= group.policy.dominance * value)
+    or (others.size == 1 and shares[company][at] > 0)
+  if not is_kept { return false }
+
+  margin = (value * group.policy.margin + 99) / 100
+  (low, high) = range_for(group, shares[company], is_hidden, at)
+  if high < value + margin { return true }
+  low > value - margin and low > range_for(group, shares[company], is_hidden.map(_ => true), at).0
+}
+
+// The model has no shortcuts: it solves for every company's range for every cell, from the trades.
+// It only uses the program to choose a pattern for a range that it has found too narrow.
+test "against insiders, cells are hidden just while a plain model finds a range too narrow" {
+  set_time_limit(120s)
+  plan = Plan.new(each(Layout.all).tables.words().map(word => copy word), [])
+  var rng = random.new(each(0..12))
+  companies: List<Text> = ["A", "B", "C", "D", "E"]
+  most = if rng.below(3) == 0 { 3 } else { 99 }
+  all_trades = List.filled_by(rng.between(20, 50), _ => Trade {
+    company: companies[rng.below(companies.size)],
+    value: rng.below(most),
+    labels: plan.columns.map(column => "{column}{rng.below(4)}"),
+  })
+
+  margins: List<Percent> = [15, 50, 100]
+  policy = Policy { dominance: rng.between(45, 90), margin: margins[rng.below(3)], insiders: true }
+  group = tables.make_groups(all_trades, plan, policy)[0]
+  if group.link is not none { return }
+
+  usual = tables.make_groups(all_trades, plan, Policy { ..policy, insiders: false })
+  shares = companies.map(company => counted_shares(group, all_trades, company))
+  var is_hidden = run(usual, [:takes(1s)])[0].char_list().map(mark => mark == 'x')
+  for at in 0..is_hidden.size {
+    if shares.count(each => each[at] > 0) == 2 { is_hidden[at] = true }
+  }
+
+  for company, name in companies {
+    for at in 0..is_hidden.size {
+      while is_too_narrow(group, shares, is_hidden, company, at) {
+        more = Finder.new(group).cells_to_hide(Audit.new(group.seen_by(name, is_hidden)), at)
+        expect not more.is_empty()
+        for cell in more { is_hidden[cell] = true }
+      }
+    }
+  }
+
+  expect run([group], [:takes(1s)])
+    == [is_hidden.map(hidden => if hidden { "x" } else { "." }).join("")]
 }

@@ -28,3 +28,24 @@ released 2026+a+b.csv: 6 cells, 2 sensitive, 2 more hidden
 released 2026+c+d.csv: 4 cells, 0 sensitive, 0 more hidden
 exit code 1
 END
+
+# Against insiders, 2025's first checks need no solver. But each of its 40,000 companies shares a
+# cell with just one other, and has to be checked by itself, which takes minutes.
+awk 'BEGIN {
+  print "company,year,a,b,c,d,value"
+  print "Acme,2026,0,0,0,0,100"
+  for (firm = 0; firm < 3; firm++) print firm ",2026,1,0,0,0,500"
+  for (firm = 0; firm < 2; firm++) for (a = 0; a < 200; a++) for (b = 0; b < 100; b++)
+    print firm "-" a "-" b ",2025," a "," b "," (a + b) % 200 "," (7 * a + 8 * b + firm) % 100 ",500"
+}' > rivals.csv
+
+timeout 30 "$PROGRAM" release rivals.csv --each year --table a,b --table c,d --out rivals \
+  --insiders --solver ./slow --deadline 12s > report || echo "exit code $?" >> report
+
+diff - report << END
+withheld 2025+a+b.csv: the deadline came before its checks had passed
+withheld 2025+c+d.csv: the deadline came before its checks had passed
+released 2026+a+b.csv: 6 cells, 2 sensitive, 2 more hidden, 0 more against insiders
+released 2026+c+d.csv: 4 cells, 0 sensitive, 0 more hidden, 0 more against insiders
+exit code 1
+END
