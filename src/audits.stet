@@ -41,6 +41,23 @@ spec fn is_in_doubt(group: Group, is_hidden: [Bool], at: Int) -> Bool {
     }
 }
 
+// Whether these are two such sets of figures.
+pub spec fn shows_doubt(
+  group: Group,
+  is_hidden: [Bool],
+  at: Int,
+  lower: [Int],
+  higher: [Int],
+) -> Bool {
+  group.cells.get(at) is some(cell)
+    and cell.margin is some(margin)
+    and could_be(group, is_hidden, lower)
+    and could_be(group, is_hidden, higher)
+    and lower[at] <= cell.value
+    and (lower[at] <= cell.value - margin or is_rock_bottom(group, at, lower[at]))
+    and higher[at] >= cell.value + margin
+}
+
 // How far below and above its true figure a sensitive cell's range has to reach.
 pub data Reach { below: Figure, above: Figure }
 
@@ -77,7 +94,7 @@ pub type Cleared { pub readonly audit: Audit }
 
 // Starts with just the sensitive cells hidden.
 pub fn Audit.new(take group: Group) -> Audit {
-  claim result.group == old group
+  claim identical(result.group, old group)
   claim every at, cell in result.group.cells { result.is_hidden[at] == cell.is_sensitive() }
 
   is_hidden = group.cells.map(cell => cell.is_sensitive())
@@ -89,7 +106,7 @@ pub fn Audit.new(take group: Group) -> Audit {
 // again.
 pub fn Audit.hide(edit self, at: Size) {
   require @group.cells[at].value > 0
-  claim @group == old @group and @has_passed == old @has_passed
+  claim identical(@group, old @group) and @has_passed == old @has_passed
   claim every other, was_hidden in old @is_hidden {
     @is_hidden[other] == (was_hidden or other == at)
   }
@@ -124,7 +141,7 @@ pub fn Audit.cleared(self) -> Cleared? {
       if cell.is_sensitive() { @has_passed[at] }
     })
 
-  claim if result is some(cleared) { cleared.audit == self }
+  claim if result is some(cleared) { identical(cleared.audit, self) }
 
   if @group.link is none and @pending().is_empty() { Cleared { audit: self } } else { none }
 }
@@ -187,15 +204,7 @@ pub fn Audit.judge(self, at: Size, answer: Answer) -> Pass? {
 // Returns every cell's figure at each end of the answer, if those are far enough apart for this
 // one.
 pub fn Audit.ends(self, at: Size, answer: Answer) -> (List<Int>, List<Int>)? {
-  claim if result is some((lower, higher)) {
-    cell = @group.cells[at]
-    could_be(@group, @is_hidden, lower)
-      and could_be(@group, @is_hidden, higher)
-      and cell.margin is some(margin)
-      and lower[at] <= cell.value
-      and (lower[at] <= cell.value - margin or is_rock_bottom(@group, at, lower[at]))
-      and higher[at] >= cell.value + margin
-  }
+  claim if result is some((lower, higher)) { shows_doubt(@group, @is_hidden, at, lower, higher) }
 
   (value, reach) = (@group.cells[at].value, @reach_needed(at))
   lower = try @figures_from(answer.lowest)
@@ -205,12 +214,12 @@ pub fn Audit.ends(self, at: Size, answer: Answer) -> (List<Int>, List<Int>)? {
 }
 
 pub spec fn Pass.is_for(self, audit: Audit) -> Bool {
-  @group == audit.group and @is_hidden == audit.is_hidden
+  identical(@group, audit.group) and @is_hidden == audit.is_hidden
 }
 
 pub fn Audit.record(edit self, pass: Pass) {
   proved require pass.is_for(self)
-  claim @group == old @group and @is_hidden == old @is_hidden
+  claim identical(@group, old @group) and @is_hidden == old @is_hidden
 
   @has_passed[pass.at] = true
 }

@@ -26,7 +26,7 @@ pub data Cell {
 
   // The total of each company that has trade here. It's only filled in against insiders.
   shares: Map<Text, Figure> = Map(),
-} where margin is none or value > 0
+} where margin is none or value > 0, shares.all((_, share) => 0 < share <= value)
 
 // `shares` has each company's total in the cell.
 pub fn Cell.new(name: Str, coverage: [Text], shares: [Figure], policy: Policy) -> Cell {

@@ -91,7 +91,7 @@ pub fn check_groups<R: Owned, E>(
 
 fn check_group(group: Group, rank: Size, limits: Limits) -> Outcome {
   claim if result is :passed(approved) {
-    approved.cleared.audit.group == group
+    identical(approved.cleared.audit.group, group)
       and last Clock.monotonic() returned now
       and now < limits.deadline
   }
@@ -111,7 +111,7 @@ fn check_group(group: Group, rank: Size, limits: Limits) -> Outcome {
 fn protect(group: Group, rank: Size, limits: Limits) -> Approved {
   proved require group.link is none
   claim if succeeds {
-    result.cleared.audit.group == group
+    identical(result.cleared.audit.group, group)
       and last protect_from_public returned cleared
       and result.usual == cleared.audit.is_hidden
   }
@@ -144,7 +144,7 @@ fn protect_from_public(
   edit set_aside: List<Size>,
 ) -> Cleared {
   proved require group.link is none
-  claim if succeeds { result.audit.group == group }
+  claim if succeeds { identical(result.audit.group, group) }
 
   var audit = Audit.new(group)
   loop {
@@ -168,7 +168,7 @@ fn set_suspect_aside(edit set_aside: List<Size>, impasse: Impasse, group: Group,
 // Returns the suspect for each cell that doesn't pass.
 fn check_pending(edit audit: Audit, rank: Size, limits: Limits, set_aside: [Size]) -> List<Size> {
   proved require audit.group.link is none
-  claim audit.group == old audit.group
+  claim identical(audit.group, old audit.group)
 
   // Each answer has two values for every hidden cell, so keeping a whole round's could take
   // gigabytes. Only what it shows is kept.
@@ -191,7 +191,7 @@ fn check_pending(edit audit: Audit, rank: Size, limits: Limits, set_aside: [Size
 
 // Hides a pattern around each cell that hasn't passed, and returns whether anything new was hidden.
 fn hide_more(edit audit: Audit, finder: Finder) -> Bool {
-  claim audit.group == old audit.group
+  claim identical(audit.group, old audit.group)
 
   var has_hidden = false
   for at in audit.pending() {
@@ -207,7 +207,7 @@ fn hide_more(edit audit: Audit, finder: Finder) -> Bool {
 
 // Passes the companies' ranges that the command's own figures show to be wide enough.
 fn pass_unaided(edit inquiry: Inquiry, shifter: Shifter) {
-  claim inquiry.audit == old inquiry.audit and inquiry.usual == old inquiry.usual
+  claim identical(inquiry.audit, old inquiry.audit) and inquiry.usual == old inquiry.usual
 
   for company, checks in inquiry.pending().group_by(check => check.company) {
     view = inquiry.view(company)
@@ -225,7 +225,7 @@ fn judge_unaided(view: View, at: Size, shifter: Shifter) -> insiders.Pass? {
 // Asks about all the companies' pending ranges, several at a time.
 fn check_insiders(edit inquiry: Inquiry, rank: Size, limits: Limits, set_aside: [Size]) {
   proved require inquiry.audit.group.link is none
-  claim inquiry.audit == old inquiry.audit and inquiry.usual == old inquiry.usual
+  claim identical(inquiry.audit, old inquiry.audit) and inquiry.usual == old inquiry.usual
 
   passes = tasks.map(inquiry.pending(), max_tasks: limits.jobs * tasks_per_job, check => {
     give_way()
@@ -233,6 +233,10 @@ fn check_insiders(edit inquiry: Inquiry, rank: Size, limits: Limits, set_aside: 
     view = inquiry.view(company)
     view.judge(at, get_answer(view.audit, Place { rank, at, company }, limits, set_aside).answer)
   })
+
+  prove every verdict in passes {
+    if verdict is some(pass) { pass.is_for(inquiry) }
+  }
 
   for verdict in passes {
     if verdict is some(pass) { inquiry.record(pass) }
@@ -250,7 +254,8 @@ fn hide_from_insiders(
   set_aside: [Size],
 ) -> Impasse? {
   proved require inquiry.audit.group.link is none
-  claim inquiry.audit.group == old inquiry.audit.group and inquiry.usual == old inquiry.usual
+  claim identical(inquiry.audit.group, old inquiry.audit.group)
+    and inquiry.usual == old inquiry.usual
 
   for check in inquiry.pending() {
     Check { company, at } = check

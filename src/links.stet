@@ -59,8 +59,21 @@ pub fn can_divide_for_any(companies: [Text], trades: [Trade], first: Size, secon
   if companies.is_empty() { return false }
   left_out = Set.of(companies)
   rest = trades.filter(trade => not left_out.has(trade.company))
-  if companies.size == 1 { return can_divide(rest, first, second) }
-  if holds_together(rest, trades, first, second) { return false }
+  if companies.size == 1 {
+    prove rest == trades.filter(trade => trade.company != companies[0])
+    return can_divide(rest, first, second)
+  }
+
+  if holds_together(rest, trades, first, second) {
+    prove every company in companies { not is_divided_for(company, trades, first, second) } by {
+      left = trades.filter(trade => trade.company != company)
+      prove every lot: [Trade] { not divides(lot, left, first, second) } by {
+        stays_together(lot, rest, left, first, second)
+      }
+    }
+
+    return false
+  }
 
   half = companies.size / 2
   can_divide_for_any(companies[..half], trades, first, second)
@@ -70,6 +83,13 @@ pub fn can_divide_for_any(companies: [Text], trades: [Trade], first: Size, secon
 // Whether `core` can't be divided, and each of the trades shares a label with it. If so, adding any
 // of those to it can't make a second lot.
 fn holds_together(core: [Trade], trades: [Trade], first: Size, second: Size) -> Bool {
+  proved require first < second, every trade in core { second < trade.labels.size }
+  proved require every trade in trades { second < trade.labels.size }
+  claim if result {
+    not any lot: [Trade] { divides(lot, core, first, second) }
+      and every trade in trades { touches(trade, core, first, second) }
+  }
+
   if can_divide(core, first, second) { return false }
   (firsts, seconds) = (labels_with_trade(core, first), labels_with_trade(core, second))
   trades.all(trade => {
@@ -77,7 +97,28 @@ fn holds_together(core: [Trade], trades: [Trade], first: Size, second: Size) -> 
   })
 }
 
+spec fn touches(trade: Trade, core: [Trade], first: Int, second: Int) -> Bool {
+  trade.value == 0 or any other in core {
+    other.value > 0
+      and (other.labels.get(first) == trade.labels.get(first)
+        or other.labels.get(second) == trade.labels.get(second))
+  }
+}
+
+proof fn stays_together(lot: [Trade], core: [Trade], trades: [Trade], first: Int, second: Int) {
+  require not divides(lot, core, first, second)
+  require every trade in core { trades.has(trade) }
+  require every trade in trades { touches(trade, core, first, second) }
+  claim not divides(lot, trades, first, second)
+}
+
 fn labels_with_trade(trades: [Trade], column: Size) -> Set<Text> {
+  claim every label: Text {
+    if result.has(label) {
+      any trade in trades { trade.value > 0 and trade.labels.get(column) == label }
+    }
+  }
+
   var labels = Set<Text>()
   for trade in trades {
     if trade.value > 0 { labels.add(trade.labels[column]) }
