@@ -58,8 +58,8 @@ None.
   does.
 - Sets are ranked by their number of sensitive cells, fewest first, with ties in the report's order. A
   cell that several tables show counts once. They start in that order, with up to twice as many
-  under way as there are jobs, so without `--insiders` a set with no sensitive cell never waits for
-  a solver.
+  under way as there are jobs, so a set with no sensitive cell never waits for a solver. With
+  `--insiders` such a set can take long too, so all the sets are under way at once.
 - A free job goes at once to the best-ranked set that has a question waiting. A running solver keeps
   its job, so one that hangs can delay other sets until its timeout.
 - Tables are saved as soon as they pass, and the deadline doesn't interrupt a save. The report is

@@ -76,8 +76,13 @@ pub fn check_groups<R: Owned, E>(
   counts = groups.map(group => group.cells.count(cell => cell.is_sensitive()))
   ranking = List.filled_by(groups.size, index => index).sorted_by(index => counts[index])
   solvers = List<Size>.filled_by(limits.solver_count, solver => solver)
+
+  // Insiders can keep a group busy for long, whatever its rank and while jobs are free. So a few
+  // such groups mustn't keep the rest from starting.
+  has_insiders = groups.any(group => not group.insiders.is_empty())
+  max_tasks = if has_insiders { groups.size } else { limits.jobs * tasks_per_job }
   var results = with Jobs = Line.new(limits.jobs), Lineup = SolverOrder { solvers } {
-    tasks.map_index(groups.size, max_tasks: limits.jobs * tasks_per_job, rank => {
+    tasks.map_index(groups.size, max_tasks: max_tasks, rank => {
       index = ranking[rank]
       (index, finish(groups[index], check_group(groups[index], rank, limits)))
     })

@@ -421,3 +421,14 @@ test "against insiders, cells are hidden just while a plain model finds a range 
   expect run([group], [:takes(1s)])
     == [is_hidden.map(hidden => if hidden { "x" } else { "." }).join("")]
 }
+
+// They all have the same number of sensitive cells, so it's ranked last.
+test "a group that needs no solver passes, however many are stuck on a company's check" {
+  (jobs, stuck_count) = (each(1, 4), each(1, 2, 9))
+  expect run(
+    List.filled(stuck_count, pair()) + [samples.rivals_in(["60 60"])],
+    [:takes(24h)],
+    jobs,
+    time: 2s,
+  ) == List<Text>.filled(stuck_count, late) + ["......"]
+}
