@@ -432,3 +432,22 @@ test "a group that needs no solver passes, however many are stuck on a company's
     time: 2s,
   ) == List<Text>.filled(stuck_count, late) + ["......"]
 }
+
+// In these three tables, the command's own search misses how low the total for d=0 can go.
+test "a spare takes over from a solver that never finds a company's range" {
+  lines: List<Str> = ["2 0 0 0", "1 1 1 0", "1 1 0 0"]
+  all_trades = lines.flat_map(line => {
+    ["A", "B"].map(company => Trade {
+      company,
+      value: 9,
+      labels: line.words().map(word => copy word),
+    })
+  })
+
+  policy = Policy { ..samples.against_insiders, margin: 100 }
+  groups = tables.make_groups(all_trades, Plan.new(["a,b", "a,c", "a,d"], []), policy)
+  expect run(groups, [:lazy])
+    == ["the solver found too narrow a range for d=0, and hiding more won't help"]
+  expect run(groups, [:lazy, :takes(1s)])
+    == [groups[0].cells.map(cell => if cell.value > 0 { "x" } else { "." }).join("")]
+}
