@@ -1,0 +1,17 @@
+#!/bin/sh
+# Tests that with some 800 companies, --insiders takes at most ten times as long as a run without it,
+# and keeps that run's counts.
+set -eu
+
+"$PROGRAM" invent --trades 60000 --products 100 --partners 50 > trades.csv
+release() {
+  "$PROGRAM" release trades.csv --each year --table product,partner --table product,port "$@"
+}
+
+start=$(date +%s)
+release --out usual > usual.txt
+seconds=$(($(date +%s) - start))
+release --out safer --insiders --deadline "$((10 * seconds))s" > safer.txt
+
+[ "$(grep -c ' more against insiders$' safer.txt)" = 6 ]
+sed 's/, [0-9]* more against insiders$//' safer.txt | diff usual.txt -
