@@ -314,6 +314,8 @@ proof fn floor_with_share(view: View, at: Size, floor: Int, whole: [Int]) {
   rest = range_list(0, whole.size)
     .map(each => whole[each] - view.group.cells[each].share_of(view.company))
   both_add_up(view, whole, rest)
+
+  // So the floor that was found without the company's trades applies.
   prove floors.is_conceivable(view.audit.group, rest)
 }
 
