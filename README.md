@@ -35,6 +35,7 @@ cross the two columns in its place.
 |-|-|-|
 | `--dominance` | 70 | The percentage of a figure at which one company dominates it |
 | `--margin` | 15 | How many percent the deduced range has to reach below and above such a figure |
+| `--insiders` | off | Whether figures are kept from rival companies too, as described below |
 | `--solver` | its own | A solver program. Repeat it for spares, which are tried in order. One that times out goes to the back |
 | `--jobs` | 4 | How many solvers run at once |
 | `--timeout` | 30s | How long a solver gets for one question |
@@ -51,9 +52,30 @@ These times are for four cores, and the tables above unless others are named:
 | Trades | Time |
 |-|-|
 | `invent --trades 60000 --products 100 --partners 50` | 10 to 15 seconds, and 4 or 5 until the first year is saved |
+| The same with `--insiders`, for about 800 companies | About half as long again: 21 seconds against 15 |
 | `invent --trades 300000 --products 200 --partners 100`, with 15,000 sensitive cells | About 2.5 minutes, in under 200 MB |
 | `invent --trades 300000 --products 1000 --partners 50`, as just `--table product,partner` | Didn't finish in 6 minutes |
 | The trades and tables in test/deadline.sh, with `--margin 80` | The large year didn't finish in 3 minutes |
+
+## Rival companies
+
+A company knows its own trades, and that's often enough to undo the hiding. With `--insiders`, each
+company counts as a reader of its own. It also knows its share of every cell, and which cells have no
+trade but its own, so any other hidden cell is at least 1 more than its share. These cells are kept
+from it, totals included:
+
+- each cell that another company dominates, even if it does too
+- each cell in which it and just one other company have trade
+
+Its range for each has to reach the margin below and above the whole figure, or go as low as any
+hiding could make the figure seem to that company.
+
+All that would be hidden without the option stays hidden, and so is every cell of two companies. More
+are only hidden while some range is too narrow. The report counts these apart:
+
+    released 2024+product+partner.csv: 99 cells, 17 sensitive, 10 more hidden, 6 more against insiders
+
+Two columns are then also linked if they're linked without any one company's trades.
 
 ## Limits
 
@@ -62,9 +84,10 @@ These times are for four cores, and the tables above unless others are named:
   something by adding those up.
 - "Tin" and "tin" are two labels, so their sum can be given away. "Acme Ltd" and "Acme Ltd." are two
   companies, so a figure that they share is published. Give each one name or number.
-- A company that knows its own trade may work out a neighbor's hidden figure.
-- A sum of hidden cells isn't protected. If a row's two hidden cells are both Acme's, their sum can be
-  read off the row's total.
+- Without `--insiders`, a company that knows its own trade may work out a neighbor's hidden figure.
+  With it, companies that pool what they know still may.
+- A sum of hidden cells isn't protected, even with `--insiders`. If a row's two hidden cells are both
+  Acme's, their sum can be read off the row's total.
 - Publish only one run's tables for the same trades. Other options can hide other cells, and the two
   side by side can give a figure away. What a reader learns from which cells were chosen, or from
   releases of other trades, isn't checked either.
@@ -87,7 +110,12 @@ without going over `ceiling`:
 
     {"lowest":[0,7],"highest":[7,0]}
 
-A question holds no hidden figure, and an answer isn't trusted: both ends have to fit the tables.
+Such a question holds no hidden figure, and an answer isn't trusted: both ends have to fit the tables.
+
+With `--insiders`, a question may be about the tables as one company sees them. Its shares are taken
+out of every figure, and the cells that were all its own have no unknown. So the question holds what
+that company knows, but no name. A solver that kept the questions could pool what several companies
+know. Most ranges need no question, since the command finds figures that show them to be wide enough.
 
 ## What's proved and what's tested
 
@@ -104,16 +132,24 @@ Proved, from the trades that were read to the text of each saved file:
   cell hidden but the empty ones. Each solver's answer is checked for that on every call, and so is
   each floor that's found across a chain. It's proved that no cell passes any other way, and that
   hiding more cells never undoes a pass.
+- With `--insiders`, each cell that's kept from a company with trades in the set is hidden, and in
+  doubt in the same way for that company: the other figures also fit its shares, and the floor is its
+  own. Those shares are the exact sums of its trades. The figures are checked on every call, whether
+  they come from a solver or the command, and so is that the shares add up. A company with no trades in
+  a set knows no more of it than any reader.
+- Every cell that the other checks hid is still hidden after the checks against insiders.
 - A saved file reads back as CSV with each entry under its own labels: `x` if the cell is hidden, and
   otherwise its exact figure. The command writes no other file.
-- A question holds no hidden figure: tables that would look the same in print give the same question
-  about a cell, and a solver's input is just that question. It does show which cell is sensitive, and
-  a solver runs with your rights, so it could open the trades itself.
+- A question holds no more than its reader knows: tables that would look the same in print give the
+  same question about a cell, and a solver's input is just that question. For a company, it's the same
+  if the company's shares and the cells that are all its own are the same too. A question does show
+  which cell is being protected, and a solver runs with your rights, so it could open the trades
+  itself.
 - A solver's answer is only used if its call is reported to have ended in time, and the checks only
   pass connected tables if the clock is still before the deadline that they were given.
 - No table is saved for a set of `--each` labels that has linked columns, and no solver is asked about
   it. No other set is taken for linked, and links refuse the run just when half the sets or more have
-  them.
+  them. That includes the links that only one company can find, with `--insiders`.
 
 Those proofs say what's never released, and not that anything is. Only tested:
 - Reading the command line and the trades, which includes telling whether two names are the same
@@ -124,11 +160,15 @@ Those proofs say what's never released, and not that anything is. Only tested:
   pass in time are saved while others are stuck, the report, and that a crash or a failing disk leaves
   each table whole or missing. These run on a simulated clock and under simulated faults.
 - Which linked set and which columns are named, and that the tables don't depend on jobs or timing.
+- With `--insiders`: that the other checks hide just what they would without it, that no more is hidden
+  once every range is wide enough, and that the order of the trades doesn't matter. A plain model
+  that solves for every company's ranges checks the first two, and test/size.sh checks the time.
 - That a question's equations are the right ones, the solver that comes with the command, that the real
   floors are found, and that the rectangles end up protecting every cell. They're chosen greedily, so
   they may hide more cells than the fewest possible.
 - The whole command, by test/snoop.py, which tries to deduce the sensitive figures from the released
-  files by another method. slow/large.sh does that for the 200 products by 100 partners above.
+  files by another method, also as each company. slow/large.sh does that as a plain reader for the 200
+  products by 100 partners above.
 
-Doubt is only proved for a reader who works from the rows, the columns and the empty cells. "Limits",
-above, says what else a reader might know.
+Doubt is only proved for a reader who works from the rows, the columns and the empty cells, and with
+`--insiders` from one company's trades. "Limits", above, says what else a reader might know.
