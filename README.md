@@ -162,7 +162,7 @@ Those proofs say what's never released, and not that anything is. Only tested:
 - Which linked set and which columns are named, and that the tables don't depend on jobs or timing.
 - With `--insiders`: that the other checks hide just what they would without it, that no more is hidden
   once every range is wide enough, and that the order of the trades doesn't matter. A plain model
-  that solves for every company's ranges checks the first two, and test/size.sh checks the time.
+  that solves for every company's ranges checks the first two, and slow/size.sh checks the time.
 - That a question's equations are the right ones, the solver that comes with the command, that the real
   floors are found, and that the rectangles end up protecting every cell. They're chosen greedily, so
   they may hide more cells than the fewest possible.
