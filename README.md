@@ -52,8 +52,9 @@ These times are for four cores, and the tables above unless others are named:
 | Trades | Time |
 |-|-|
 | `invent --trades 60000 --products 100 --partners 50` | 10 to 15 seconds, and 4 or 5 until the first year is saved |
-| The same with `--insiders`, for about 800 companies | About half as long again: 21 seconds against 15 |
+| The same with `--insiders`, for about 800 companies | About 1.4 times as long: 21 seconds against 15 |
 | `invent --trades 300000 --products 200 --partners 100`, with 15,000 sensitive cells | About 2.5 minutes, in under 200 MB |
+| The same with `--insiders` | About 1.3 times as long, in under 230 MB |
 | `invent --trades 300000 --products 1000 --partners 50`, as just `--table product,partner` | Didn't finish in 6 minutes |
 | The trades and tables in test/deadline.sh, with `--margin 80` | The large year didn't finish in 3 minutes |
 
