@@ -1,7 +1,10 @@
 # Notes
 
 ## Open questions
-None.
+- With `--largest-first`, where should a row go if its total is hidden? The ticket lists rows by their
+  totals, but that would break rules 4 and 9: an `x` between totals of 1020 and 990 is known to within
+  3%. So for now such a row goes by the least that its printed cells add up to, and may stand lower
+  than its true total would put it. Putting all such rows at the bottom would be as safe.
 
 ## Rules that must always hold
 1. A figure that one company dominates is never published.
@@ -20,6 +23,9 @@ None.
    from it.
 10. A cell that's hidden without `--insiders` is hidden with it.
 11. A question holds no company's name, and no more than one company knows.
+12. The order of a table's rows tells a reader nothing that its labels and published figures don't.
+13. With `--largest-first`, a table has the same rows as without it, each with the same figures and the
+    same cells hidden.
 
 ## Other rules
 - One company dominates a figure if it has 70% of it or more. The deduced range has to reach 15% below
@@ -74,5 +80,8 @@ None.
 - Tables can't be broken down by `company` or `value`.
 - A table lists only the labels that its own trades have, sorted by their bytes. A label that a
   spreadsheet would run as a formula gets a `'` in front.
+- With `--largest-first`, each table's rows go by their totals instead, largest first, with ties by
+  their labels' bytes and `Total` at the bottom. A hidden total counts as the sum of its row's other
+  entries, with 1 for each `x`, whether it's sensitive or only hidden to protect another cell.
 - A file's name is its `--each` labels and its two columns, percent-encoded and joined by `+`. If
   that's too long for the disk, as some 40 Cyrillic letters are, the table is reported as unsaved.
