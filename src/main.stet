@@ -7,6 +7,7 @@ import system
 import ./cells { Percent, Policy }
 import ./checks { Outcome }
 import ./inventions
+import ./orders { Order }
 import ./plans { Plan }
 import ./questions { Question }
 import ./releases
@@ -42,6 +43,7 @@ data Release {
   dominance: Percent = 70,     // the share at which one company dominates a figure
   margin: Percent = 15,        // how far each way such a figure has to stay in doubt
   insiders: Bool,              // also keep figures from companies that know their own trades
+  largest_first: Bool,         // list rows by total, largest first, going only by what's printed
   solvers: List<cli.Setting>,  // a solver to use. Repeat it for spares, which are tried in order
   jobs: Jobs = 4,              // how many solvers may run at once
   timeout: Duration = 30s,     // how long a solver gets for one question
@@ -77,9 +79,10 @@ fn release(trades_file: Path, options: Release) -> u8 {
     deadline,
   }
 
+  order: Order = if options.largest_first { :largest_first } else { :by_label }
   entries = with Solvers = programs {
     checks
-      .check_groups(groups, limits, (group, outcome) => publish(folder, group, outcome))
+      .check_groups(groups, limits, (group, outcome) => publish(folder, group, outcome, order))
       .flat_map(group_entries => group_entries)
   }
 
@@ -104,14 +107,14 @@ fn read_groups(trades_file: Path, options: Release) -> List<Group> {
 }
 
 // A table that can't be saved doesn't stop the others, since a reader of fewer tables knows less.
-fn publish(folder: Path, group: Group, outcome: Outcome) -> List<Entry> {
+fn publish(folder: Path, group: Group, outcome: Outcome, order: Order) -> List<Entry> {
   List.filled_by(group.tables.size, index => {
     table = group.tables[index]
     file_name = releases.file_name(table)
     match outcome {
       :withheld(reason) => Entry { status: :withheld, file_name, detail: reason.message() }
       :passed(approved) => {
-        releases.save(folder, approved, index) catch e {
+        releases.save(folder, approved, index, order) catch e {
           return Entry { status: :unsaved, file_name, detail: "{e.reason}" }
         }
 

@@ -5,6 +5,7 @@ import io
 import system
 import ./audits { Audit, Cleared }
 import ./insiders { Approved }
+import ./orders { Order }
 import ./tables { Table }
 
 const hidden_mark = "x"
@@ -23,17 +24,21 @@ pub fn reserve_folder(folder: Path) -> io.Lock {
 pub fn file_name(table: Table) -> Text { "{table.name}.csv" }
 
 // Whether a CSV reader finds the table in `text`, and nothing else: its labels along the top and
-// the side, and each cell's entry where its own row and column meet.
-spec fn shows(text: [u8], audit: Audit, table: Table) -> Bool {
+// the side, and each cell's entry where its own row and column meet. `rows` has the order.
+spec fn shows(text: [u8], audit: Audit, table: Table, rows: [Size]) -> Bool {
   found = csv.table_of(text, ',')
   csv.is_table(text, ',', system.no_limit)
     and found.size == table.row_labels.size + 1
     and every line in found { line.size == table.column_labels.size + 1 }
     and reads_as(found[0][0], table.corner_label)
     and every column, label in table.column_labels { reads_as(found[0][column + 1], label) }
-    and every row, label in table.row_labels { reads_as(found[row + 1][0], label) }
-    and every row, line in table.grid {
-      every column, at in line { is_entry(found[row + 1][column + 1], audit, at) }
+    and rows.size == table.row_labels.size
+    and every place, row in rows {
+      row < table.row_labels.size
+        and reads_as(found[place + 1][0], table.row_labels[row])
+        and every column, at in table.grid[row] {
+          is_entry(found[place + 1][column + 1], audit, at)
+        }
     }
 }
 
@@ -46,26 +51,30 @@ spec fn is_entry(found: [u8], audit: Audit, at: Size) -> Bool {
 spec fn reads_as(found: [u8], expected: Str) -> Bool { csv.reads_back_as(found, expected, true) }
 
 // Saves one of the approved group's tables, whole or not at all.
-pub fn save(folder: Path, approved: Approved, index: Size) {
+pub fn save(folder: Path, approved: Approved, index: Size, order: Order) {
   claim never uses files except [io.save_new]
   claim before io.save_new(_, text, _) {
     approved.cleared.audit.group.tables.get(index) is some(table)
-      and shows(text, approved.cleared.audit, table)
+      and shows(
+        text,
+        approved.cleared.audit,
+        table,
+        orders.list_rows(approved.cleared.audit, table, order),
+      )
   }
 
   name = file_name(approved.cleared.audit.group.tables[index])
-  io.save_new("{folder}/{name}", to_csv(approved.cleared, index))
+  io.save_new("{folder}/{name}", to_csv(approved.cleared, index, order))
 }
 
-fn to_csv(cleared: Cleared, index: Size) -> Text {
-  claim shows(result, cleared.audit, cleared.audit.group.tables[index])
+fn to_csv(cleared: Cleared, index: Size, order: Order) -> Text {
+  spec shown = cleared.audit.group.tables[index]
+  claim shows(result, cleared.audit, shown, orders.list_rows(cleared.audit, shown, order))
 
   table = cleared.audit.group.tables[index]
   header = [table.corner_label] + table.column_labels
-  body = List.filled_by(
-    table.grid.size,
-    row => [table.row_labels[row]] + entries(cleared, table.grid[row]),
-  )
+  rows = orders.list_rows(cleared.audit, table, order)
+  body = rows.map(row => [table.row_labels[row]] + entries(cleared, table.grid[row]))
   lines = [header] + body
   text = write_lines(lines)
   proof csv.written_table_reads_back(text, lines, ',', true)
