@@ -5,7 +5,8 @@ It shares no code or method with the program. Two tables that share their produc
 network, in which trade flows from partners through products to ports, so a maximum flow says how
 far a hidden figure can move.
 
-For tables that were released with --insiders, it also plays each company.
+For tables that were released with --insiders, it also plays each company. And it checks that a reader
+could make the tables of --largest-first from the usual ones, so that their order gives nothing away.
 
 Usage: snoop.py [TRADES PRODUCTS PARTNERS]
 """
@@ -178,6 +179,23 @@ def release(trades, folder, margin_percent, *options):
     )
 
 
+def least_total(line):
+    *parts, total = line.split(",")[1:]
+    return sum(1 if part == "x" else int(part) for part in parts) if total == "x" else int(total)
+
+
+def check_largest_first(trades, usual, margin_percent, *options):
+    """`usual` is the folder of a run with the same options."""
+    folder = f"{usual}-largest"
+    assert release(trades, folder, margin_percent, "--largest-first", *options) == 0
+    assert sorted(os.listdir(folder)) == sorted(os.listdir(usual))
+    for name in os.listdir(usual):
+        with open(f"{usual}/{name}") as by_label, open(f"{folder}/{name}") as by_total:
+            header, *rows, totals = by_label
+            rows.sort(key=lambda line: -least_total(line.strip()))
+            assert list(by_total) == [header, *rows, totals], f"{name} isn't in order"
+
+
 def invent(seed, trade_count, products, partners, divisor):
     """Returns the trades, and those of each year."""
     text = subprocess.check_output(
@@ -214,6 +232,7 @@ def check_release(seed, trade_count, products, partners, margin_percent, divisor
         check_year(by_year[year], released_entries(folder, year), margin_percent) for year in by_year
     )
     assert checked > 0, "nothing was sensitive"
+    check_largest_first(trades, folder, margin_percent)
 
 
 def check_release_against_insiders(seed, trade_count, products, partners, margin_percent, divisor):
@@ -222,6 +241,7 @@ def check_release_against_insiders(seed, trade_count, products, partners, margin
     assert release(trades, usual, margin_percent) == 0
     assert release(trades, safer, margin_percent, "--insiders") == 0
     assert release(trades[::-1], reordered, margin_percent, "--insiders", "--jobs=1") == 0
+    check_largest_first(trades, safer, margin_percent, "--insiders")
     for year, own in by_year.items():
         entries = released_entries(safer, year)
         assert entries == released_entries(reordered, year), "the order or the jobs mattered"
