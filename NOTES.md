@@ -81,7 +81,7 @@
 - A table lists only the labels that its own trades have, sorted by their bytes. A label that a
   spreadsheet would run as a formula gets a `'` in front.
 - With `--largest-first`, each table's rows go by their totals instead, largest first, with ties by
-  their labels' bytes and `Total` at the bottom. A hidden total counts as the sum of its row's other
-  entries, with 1 for each `x`, whether it's sensitive or only hidden to protect another cell.
+  their labels' bytes. A hidden total counts as the sum of its row's other entries, with 1 for each
+  `x`, even if it's only hidden to protect another cell.
 - A file's name is its `--each` labels and its two columns, percent-encoded and joined by `+`. If
   that's too long for the disk, as some 40 Cyrillic letters are, the table is reported as unsaved.

@@ -36,6 +36,7 @@ cross the two columns in its place.
 | `--dominance` | 70 | The percentage of a figure at which one company dominates it |
 | `--margin` | 15 | How many percent the deduced range has to reach below and above such a figure |
 | `--insiders` | off | Whether figures are kept from rival companies too, as described below |
+| `--largest-first` | off | Whether rows are listed by their totals and not by their labels, as described below |
 | `--solver` | its own | A solver program. Repeat it for spares, which are tried in order. One that times out goes to the back |
 | `--jobs` | 4 | How many solvers run at once |
 | `--timeout` | 30s | How long a solver gets for one question |
@@ -57,6 +58,26 @@ These times are for four cores, and the tables above unless others are named:
 | The same with `--insiders` | About 1.3 times as long, in under 230 MB |
 | `invent --trades 300000 --products 1000 --partners 50`, as just `--table product,partner` | Didn't finish in 6 minutes |
 | The trades and tables in test/deadline.sh, with `--margin 80` | The large year didn't finish in 3 minutes |
+
+## Largest rows first
+
+With `--largest-first`, each table lists its rows by their totals, largest first, and equal ones by
+their labels' bytes. The header stays on top and `Total` at the bottom. The columns, the figures, the
+hidden cells and the report are as they'd be without it.
+
+A row whose total is hidden isn't placed by that total, since a reader would then know it to lie
+between its neighbors'. It goes by the least that its printed cells add up to, with 1 for each `x`. So
+a large product can stand low in the table, as tin does here, whether it's 700 or 2,700:
+
+    product / partner,North,South,Total
+    barley,0,1020,1020
+    tea,x,1005,x
+    wool,0,990,990
+    tin,x,0,x
+    salt,0,0,0
+    Total,4000,3015,7015
+
+Don't move such a row to its true place by hand, which could give its figure away.
 
 ## Rival companies
 
@@ -141,6 +162,9 @@ Proved, from the trades that were read to the text of each saved file:
 - Every cell that the other checks hid is still hidden after the checks against insiders.
 - A saved file reads back as CSV with each entry under its own labels: `x` if the cell is hidden, and
   otherwise its exact figure. The command writes no other file.
+- A saved file has each row once, with `Total` at the bottom, in either order. With `--largest-first`,
+  the others go by their totals as described above, and ties keep their usual order. Tables that would
+  look the same in print get the same order, whatever their hidden figures.
 - A question holds no more than its reader knows: tables that would look the same in print give the
   same question about a cell, and a solver's input is just that question. For a company, it's the same
   if the company's shares and the cells that are all its own are the same too. A question does show
@@ -155,7 +179,8 @@ Proved, from the trades that were read to the text of each saved file:
 Those proofs say what's never released, and not that anything is. Only tested:
 - Reading the command line and the trades, which includes telling whether two names are the same
   company or label. Refusing rings of tables, making every table that was asked for with all its
-  labels, and naming its file.
+  labels, sorting those by their bytes, and naming its file.
+- That `--largest-first` chooses the order, and changes neither what's hidden nor the report.
 - That a solver is cut short at its timeout and reported as late, that the checks get your deadline,
   that spares take over and in what order, the limit on jobs and which set gets one, that tables which
   pass in time are saved while others are stuck, the report, and that a crash or a failing disk leaves
