@@ -132,12 +132,17 @@ without going over `ceiling`:
 
     {"lowest":[0,7],"highest":[7,0]}
 
-Such a question holds no hidden figure, and an answer isn't trusted: both ends have to fit the tables.
+An answer isn't trusted: both ends have to fit the tables.
+
+**Keep the questions as secret as the trades.** They're meant to hold no hidden figure. But each is
+made from the tables as they stand at the time, and the first are asked before enough is hidden. Those
+often give a sensitive figure away exactly.
 
 With `--insiders`, a question may be about the tables as one company sees them. Its shares are taken
-out of every figure, and the cells that were all its own have no unknown. So the question holds what
-that company knows, but no name. A solver that kept the questions could pool what several companies
-know. Most ranges need no question, since the command finds figures that show them to be wide enough.
+out of every figure, and the cells that were all its own have no unknown. So the question also holds
+what that company knows, but no name. A solver that kept the questions could pool what several
+companies know. Most ranges need no question, since the command finds figures that show them to be wide
+enough.
 
 ## What's proved and what's tested
 
@@ -147,29 +152,27 @@ Proved, from the trades that were read to the text of each saved file:
   asked.
 - Each place in a table has the one cell for its labels, so a cell that's hidden in one table is
   hidden in all. An empty cell is never hidden.
-- Tables are saved from a finished audit, in which every sensitive cell of the connected tables is
-  hidden and in doubt. That is, there are other whole figures that agree with every published one,
-  have at least 1 in each hidden cell, and add up in every row and column of those tables. Some put
-  the cell a margin higher. Others put it a margin lower, or else as low as it could seem with every
-  cell hidden but the empty ones. Each solver's answer is checked for that on every call, and so is
-  each floor that's found across a chain. It's proved that no cell passes any other way, and that
-  hiding more cells never undoes a pass.
-- With `--insiders`, each cell that's kept from a company with trades in the set is hidden, and in
-  doubt in the same way for that company: the other figures also fit its shares, and the floor is its
-  own. Those shares are the exact sums of its trades. The figures are checked on every call, whether
-  they come from a solver or the command, and so is that the shares add up. A company with no trades in
-  a set knows no more of it than any reader.
-- Every cell that the other checks hid is still hidden after the checks against insiders.
+- A table is only saved once every sensitive cell connected to it is hidden and *in doubt*: for all that
+  a reader can tell, it could be a margin higher, and it could be a margin lower. If no hiding could
+  make it seem that low, it could be as low as any hiding would allow.
+- "Could be" means that there are whole figures to show it. They agree with every published figure,
+  have at least 1 in each hidden cell, and add up in every row and column. A solver's figures are
+  checked for that on every call, and so is each lowest figure that's worked out across a chain of
+  tables. No cell passes any other way, and hiding more cells never undoes a pass.
+- With `--insiders`, each cell that's kept from a company with trades in the set is hidden, and in doubt
+  for that company too, given its shares. Those are the exact sums of its trades. The figures that show
+  the doubt are checked on every call, whether a solver or the command found them, and so is that the
+  shares add up.
+- The checks against insiders never uncover a cell that the usual checks hid.
 - A saved file reads back as CSV with each entry under its own labels: `x` if the cell is hidden, and
   otherwise its exact figure. The command writes no other file.
 - A saved file has each row once, with `Total` at the bottom, in either order. With `--largest-first`,
   the others go by their totals as described above, and ties keep their usual order. Tables that would
   look the same in print get the same order, whatever their hidden figures.
-- A question holds no more than its reader knows: tables that would look the same in print give the
-  same question about a cell, and a solver's input is just that question. For a company, it's the same
-  if the company's shares and the cells that are all its own are the same too. A question does show
-  which cell is being protected, and a solver runs with your rights, so it could open the trades
-  itself.
+- A solver is sent just the question. That tells no more than which cell is being checked, and what the
+  tables would show if they were printed at that moment. For a company, it also tells its shares and
+  which cells are all its own. It isn't proved, or true today, that a question holds no more than the
+  *released* tables: see "Solvers". A solver also runs with your rights, so it could open the trades.
 - A solver's answer is only used if its call is reported to have ended in time, and the checks only
   pass connected tables if the clock is still before the deadline that they were given.
 - No table is saved for a set of `--each` labels that has linked columns, and no solver is asked about
@@ -178,8 +181,9 @@ Proved, from the trades that were read to the text of each saved file:
 
 Those proofs say what's never released, and not that anything is. Only tested:
 - Reading the command line and the trades, which includes telling whether two names are the same
-  company or label. Refusing rings of tables, making every table that was asked for with all its
-  labels, sorting those by their bytes, and naming its file.
+  company or label. It takes "JP Morgan" and "J P Morgan" for two companies.
+- Refusing rings of tables, making every table that was asked for with all its labels, sorting those by
+  their bytes, and naming its file.
 - That `--largest-first` chooses the order, and changes neither what's hidden nor the report.
 - That a solver is cut short at its timeout and reported as late, that the checks get your deadline,
   that spares take over and in what order, the limit on jobs and which set gets one, that tables which
@@ -189,9 +193,9 @@ Those proofs say what's never released, and not that anything is. Only tested:
 - With `--insiders`: that the other checks hide just what they would without it, that no more is hidden
   once every range is wide enough, and that the order of the trades doesn't matter. A plain model
   that solves for every company's ranges checks the first two, and slow/size.sh checks the time.
-- That a question's equations are the right ones, the solver that comes with the command, that the real
-  floors are found, and that the rectangles end up protecting every cell. They're chosen greedily, so
-  they may hide more cells than the fewest possible.
+- That a question's equations are the right ones, the solver that comes with the command, finding how low
+  a figure could seem, and that the rectangles end up protecting every cell. They're chosen greedily,
+  so they may hide more cells than the fewest possible.
 - The whole command, by test/snoop.py, which tries to deduce the sensitive figures from the released
   files by another method, also as each company. slow/large.sh does that as a plain reader for the 200
   products by 100 partners above.
