@@ -87,3 +87,84 @@ Each is in README.md or NOTES.md already, and was seen again.
   from the ticket, but its true place would narrow a hidden figure. It's NOTES.md's open question.
 
 The missed floor where a table branches off a chain didn't show, in 969 released runs of that layout.
+
+## 2027-01-09, of ce1b93d
+
+A second look at the same code, where the first didn't go. Its four bugs are still open.
+
+Tried on the built program, on four cores:
+- 4,100 drawn runs of up to 2,000 trades with very uneven values, for stars, forks, chains and tables
+  that share only the grand total, a third of them with `--insiders`. And 13,000 small runs of four or
+  five tables with values up to 5. None panicked or was withheld. Their figures weren't counted again.
+- Sound solvers that are written in different ways: with helper processes, decimals or extra fields in
+  the answer, settings from the environment, or a space in the name.
+- `--insiders` with up to 20,000 companies, and with up to 5,000 sets under a deadline.
+- Two million trades, 5,000 products by 200 partners, extreme times and jobs, and stray quotes.
+
+No new way to give a figure away turned up. Both bugs withhold tables that should be released.
+
+### Bugs, worst first
+
+**1. A right answer is thrown away if a helper process outlives the solver, even for a moment.** Run
+`release --table product,partner --solver ./pool` on the seven trades of the first review's bug 1,
+with this as `pool`:
+
+    #!/usr/bin/env python3
+    import multiprocessing, subprocess, sys
+    def solve(question):
+        return subprocess.check_output(["tmp/main", "solve"], input=question, text=True)
+    if __name__ == "__main__":
+        with multiprocessing.get_context("spawn").Pool(1) as pool:
+            print(pool.apply(solve, (sys.stdin.read(),)), end="")
+
+- Right: the table is released. README.md asks only that a solver "reads one question from standard
+  input, prints the answer and exits with 0", which this does, and by rule 5 one sound solver is enough.
+- Seen: withheld in 40 runs of 40, with exit code 1 and `solver 1 couldn't be run to its end ("./pool":
+  its output may be truncated)`. So are all six tables of README.md's first example. With `"fork"` for
+  `"spawn"`, the table is released.
+- It can also be a matter of chance. A bash solver that logs its errors, by `exec 2> >(tee -a log >&2)`
+  and then `exec tmp/main solve`, lost that table in 72 runs of 80. One that runs
+  `tee >(gzip >> asked.gz) | tmp/main solve` lost it in 14 of 80. And
+  `sleep 8 >/dev/null 2>&1 & exec tmp/main solve` lost it, though that helper can't touch the answer.
+
+**2. With `--insiders`, a deadline catches every year half done.** Run
+`release --each year --table product,partner --insiders --deadline 15s` on what this prints:
+
+    import random
+    r = random.Random(1)
+    print("company,year,product,partner,value")
+    for y in range(2013, 2025):
+        for p in range(100):
+            for q in range(50):
+                for c in r.sample(range(2000), r.randint(2, 5)):
+                    print(f"C{c},{y},p{p},q{q},{r.randint(400, 999)}")
+
+- Right: about half of the twelve years, since one takes under 2 seconds by itself. README.md says that
+  "a deadline that's too soon for all of them can still release some", with no exception for
+  `--insiders`. NOTES.md says that all the sets are then under way at once, but as a way to keep slow
+  sets from holding up the rest.
+- Seen: all twelve are withheld. With the default deadline the run takes 24 seconds, and all twelve are
+  saved in its last 2. With 120 such sets and a table by port too, `--deadline 150s --timeout 2s`
+  released none of the 240 tables. A run like that keeps just one core busy.
+
+### Known gaps, for the owner to decide
+
+The first review's six still stand. It couldn't make this one show, which README.md has under "Limits":
+- **A table that branches off a chain can keep all the tables back.** Run `release --margin 50` with
+  the tables `a,b`, `b,c`, `c,d`, `d,e` and `c,f` on the trades below. All five are withheld, since "the
+  solver found too narrow a range for f=f0", though every cell with trade is hidden and the solver is
+  right. With the default margin they're released.
+
+      company,a,b,c,d,e,f,value
+      Acme,a0,b0,c0,d1,e0,f0,1
+      Acme,a1,b0,c0,d1,e0,f0,1
+      Acme,a2,b0,c0,d1,e0,f0,1
+      Acme,a0,b0,c1,d1,e0,f0,1
+      Acme,a0,b1,c2,d0,e0,f0,1
+      Acme,a0,b1,c2,d0,e1,f0,1
+      Acme,a0,b1,c2,d0,e2,f0,1
+      Acme,a0,b1,c3,d0,e0,f0,1
+      Acme,a0,b1,c4,d1,e0,f1,1
+
+Seen once, and not counted as a bug: 5,000 small sets with `--insiders` missed a deadline of 100 seconds
+by 403 sets. Five more runs took 28 to 42 seconds, and the machine's speed varied, so the cause is unknown.
