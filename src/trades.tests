@@ -54,6 +54,49 @@ test "names that look the same are one company, and one label" (text: Text, rety
   expect one == other and one.labels == [name]
 }
 
+// Every space and every control character, by Unicode's categories.
+fn fillers() -> List<Char> {
+  var found = List<Char>()
+  for code in 0..=0x10ffff {
+    char = Char.of(u32(code)) else continue
+    if unicode.category(char).label is "Zs" | "Zl" | "Zp" | "Cc" { found.push(char) }
+  }
+
+  found
+}
+
+// Returns the name with the filler in each possible place, and then in all of them.
+fn with_filler(name: Str, filler: Char) -> List<Text> {
+  pieces: List<Text> = [""] + name.char_list().map(char => "{char}")
+  singly = List.filled_by(pieces.size, at => {
+    "{pieces[..at + 1].join("")}{filler}{pieces[at + 1..].join("")}"
+  })
+
+  singly + [pieces.map(piece => "{piece}{filler}").join("")]
+}
+
+// The last name's two accents are out of their usual order, and one turns into a letter in
+// capitals.
+test "a space or a control character counts for nothing, wherever it is" {
+  name: Str = each("JPMorgan", "三菱商事", "Co\u{302}te", "한국", "\u{3b1}\u{345}\u{5b0}")
+  for filler in fillers() {
+    for spaced in with_filler(name, filler) {
+      (one, other) = read_pair(name, spaced)
+      expect one == other and one.labels == [name]
+    }
+  }
+}
+
+test "nor does one make a name of nothing, or another label of Total" {
+  for filler in fillers() {
+    expect refusal("company,product,value\n\"{filler}\",tea,1\n").ends_with("company is blank")
+    expect refusal("company,product,value\na,\"{filler}\",1\n").ends_with("a label is blank")
+    for total in with_filler("Total", filler) {
+      expect refusal("company,product,value\na,\"{total}\",1\n").ends_with("tables' own totals")
+    }
+  }
+}
+
 test "a company is the same in capitals, in any language" {
   for code in 0..0x1f000 {
     letter = Char.of(u32(code)) else continue
@@ -71,8 +114,12 @@ test "a company is the same in capitals, in any language" {
   }
 }
 
-test "names that differ in a letter, a digit or a break between words stay apart" {
-  names = ["Acme", "Acne", "Acme 1", "Acme 12", "Acme 1 2", "Acme 1-2", "कल", "काल", "カス", "ガス"]
+test "names that differ in a letter, a digit or punctuation stay apart" {
+  names = [
+    "Acme", "Acne", "Acme.", "Acme 1", "Acme 12", "Acme 1-2", "Łodz", "Lodz", "कल", "काल", "カス",
+    "ガス",
+  ]
+
   (at, other_at) = (each(0..names.size), each(0..names.size))
   (one, other) = read_pair(names[at], names[other_at])
   expect (one.company == other.company) == (at == other_at)
