@@ -7,7 +7,7 @@
   than its true total would put it. Putting all such rows at the bottom would be as safe.
 
 ## Rules that must always hold
-1. A figure that one company dominates is never published.
+1. A figure that one company dominates is never published, however its name is spaced.
 2. Every published figure is exact.
 3. A cell that's hidden in one table is hidden in all.
 4. A table is released only when every sensitive cell connected to it has passed its check, so
@@ -40,7 +40,7 @@
   Its range has to reach the margin of the whole figure each way, or down to that company's floor.
 - The checks against insiders start once the others have passed, by hiding the cells of two companies.
   After that, cells are only hidden around the first range that's still too narrow, going by company
-  and then by cell. Companies are in the order of their names, and not of their trades.
+  and then by cell. Companies are in the order of their names without spaces, and not of their trades.
 - With `--insiders`, columns are also linked if they are without any one company's trades.
 - A range that the command can show to be wide enough by itself is put to no solver. So a set that has
   no sensitive cell, and is safe once its cells of two companies are hidden, may need none.
@@ -73,10 +73,10 @@
 - The folder for `--out` has to be new or empty, and only one run can use it at a time.
 - Values are whole numbers that aren't negative, and add up to at most 10^15. One bad line refuses
   the whole file, and so does a file with no trades.
-- Names that differ only in their spacing, in invisible characters or in how an accent was typed are
-  the same company or label. Case and accents tell labels apart, but not companies. Punctuation tells
-  both apart.
-- A label is printed as it was first spelled, trimmed, and can't be blank or "Total".
+- Spaces, control characters and invisible ones count for nothing anywhere in a company's name or a
+  label, so one that has nothing else is blank. Nor does it matter how an accent was typed. Case and
+  accents tell labels apart, but not companies. Punctuation and letters such as Ł tell both apart.
+- A label is printed as it was first spelled, trimmed, and can't be blank or "Total", however spaced.
 - Tables can't be broken down by `company` or `value`.
 - A table lists only the labels that its own trades have, sorted by their bytes. A label that a
   spreadsheet would run as a formula gets a `'` in front.

@@ -104,8 +104,10 @@ Two columns are then also linked if they're linked without any one company's tra
 - A grouping whose exceptions join all its labels isn't caught. If salt is in every sector, product
   and sector aren't linked, though a reader who knows the other products' sectors may still learn
   something by adding those up.
-- "Tin" and "tin" are two labels, so their sum can be given away. "Acme Ltd" and "Acme Ltd." are two
-  companies, so a figure that they share is published. Give each one name or number.
+- Spaces and control characters count for nothing in a name or a label, but punctuation and letters such
+  as Ł do. "Acme Ltd" and "Acme Ltd." are two companies, and so are "Łódź" and "Lodz", so a figure that
+  they share is published. "Tin" and "tin" are two labels, so their sum can be given away. Give each one
+  name or number.
 - Without `--insiders`, a company that knows its own trade may work out a neighbor's hidden figure.
   With it, companies that pool what they know still may.
 - A sum of hidden cells isn't protected, even with `--insiders`. If a row's two hidden cells are both
@@ -181,7 +183,7 @@ Proved, from the trades that were read to the text of each saved file:
 
 Those proofs say what's never released, and not that anything is. Only tested:
 - Reading the command line and the trades, which includes telling whether two names are the same
-  company or label. It takes "JP Morgan" and "J P Morgan" for two companies.
+  company or label.
 - Refusing rings of tables, making every table that was asked for with all its labels, sorting those by
   their bytes, and naming its file.
 - That `--largest-first` chooses the order, and changes neither what's hidden nor the report.

@@ -86,14 +86,16 @@ fn read_label(cell: Str, line: Int, edit spellings: Spellings) -> Text {
 // taking two for one only hides more. Accents are left out because capitals often lose them, and
 // going by way of capitals joins the Turkish ı and İ to i.
 fn company_key(name: Str) -> Text {
-  letters = unicode.nfkd(unicode.fold_full(unicode.upper(unicode.nfkd(name))))
+  letters = unicode.nfkd(unicode.fold_full(unicode.upper(unicode.nfkd(appearance(name)))))
   appearance(without(letters, char => char is '\u{300}'..='\u{36f}'))
 }
 
-// The same for any two names that differ only in their spacing, in invisible characters, or in
-// whether an accented letter was typed as one character or two.
-fn appearance(name: Str) -> Text {
-  unicode.words(unicode.nfd(without(name, unicode.is_default_ignorable))).join(" ")
+// The same for any two names that differ only in characters that print nothing, or in whether an
+// accented letter was typed as one character or two.
+fn appearance(name: Str) -> Text { unicode.nfd(without(name, prints_nothing)) }
+
+fn prints_nothing(char: Char) -> Bool {
+  char.is_space() or unicode.category(char) is :control or unicode.is_default_ignorable(char)
 }
 
 fn without(text: Str, is_dropped: fn(Char) -> Bool) -> Text {
