@@ -47,3 +47,36 @@ expect_released logger
 
 solver sleeper 'sleep 8 > /dev/null 2>&1 & exec "$PROGRAM" solve'
 expect_released sleeper
+
+# Only what the solver itself does decides the outcome, whatever its helper holds open or ignores.
+# A helper that held up the run would take it past its limit of 20 seconds.
+count=0
+expect_report() {
+  count=$((count + 1))
+  solver "solver$count" "$helper & echo \$! >> helpers; $1"
+  release --solver "./solver$count" --timeout "${3:-30s}" --out "out$count" > report || true
+  grep -q "$2" report || { echo "$helper & $1: expected '$2', but got: $(cat report)"; exit 1; }
+}
+
+for helper in \
+  'sleep 100' \
+  'sleep 100 <&0' \
+  'sleep 100 > /dev/null 2>&1' \
+  'setsid sleep 100' \
+  '(trap "" TERM HUP INT; exec sleep 100)'
+do
+  expect_report '"$PROGRAM" solve' '^released'
+  diff -r usual "out$count"
+  expect_report '"$PROGRAM" solve; exit 3' 'solver 1 ended with code 3$'
+  expect_report '"$PROGRAM" solve; kill -9 $$' 'solver 1 ended with code 137$'
+  expect_report '"$PROGRAM" solve | tr -d "}"' 'solver 1 printed no answer'
+  expect_report '"$PROGRAM" solve | sed "s/\[/[9/"' "solver 1 gave figures that don't fit"
+  expect_report '"$PROGRAM" solve; wait' 'solver 1 timed out$' 500ms
+done
+
+for helper in $(cat helpers); do
+  if kill -0 "$helper" 2> /dev/null; then
+    echo "a solver's helper was left running"
+    exit 1
+  fi
+done
