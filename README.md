@@ -134,6 +134,9 @@ without going over `ceiling`:
 
     {"lowest":[0,7],"highest":[7,0]}
 
+An answer counts once the solver has printed all of it and exited with 0 in time. Any helper process
+that it leaves is stopped at once, so a solver that prints by way of one has to wait for it.
+
 An answer isn't trusted: both ends have to fit the tables.
 
 **Keep the questions as secret as the trades.** They're meant to hold no hidden figure. But each is
@@ -191,6 +194,7 @@ Those proofs say what's never released, and not that anything is. Only tested:
   that spares take over and in what order, the limit on jobs and which set gets one, that tables which
   pass in time are saved while others are stuck, the report, and that a crash or a failing disk leaves
   each table whole or missing. These run on a simulated clock and under simulated faults.
+- That a solver's helpers are stopped, and neither cost it its answer nor hold up the run.
 - Which linked set and which columns are named, and that the tables don't depend on jobs or timing.
 - With `--insiders`: that the other checks hide just what they would without it, that no more is hidden
   once every range is wide enough, and that the order of the trades doesn't matter. A plain model

@@ -41,9 +41,14 @@ fn run(command: Command, question: Question) -> Solvers.ask {
     input: "{json.encode(question)}\n",
     stop: exec.StopOptions { grace: 0s },
   ) catch e {
-    return :failed("couldn't be run to its end ({e})")
+    match e.reason {
+      // The solver ended, but left a helper. If stopping that cut the answer short, it won't parse.
+      :output_incomplete | :exited(_) | :killed(_) => e.result
+      else => return :failed("couldn't be run to its end ({e})")
+    }
   }
 
-  output = finished.output_if_ok() else return :failed("ended with code {finished.code()}")
+  if finished.code() != 0 { return :failed("ended with code {finished.code()}") }
+  output = finished.unchecked_output
   :answered(json.decode<Answer>(output) catch e { return :failed("printed no answer ({e})") })
 }
