@@ -1,6 +1,7 @@
 // These tests run the real main on a simulated machine.
 import tasks
 import server/scenarios { CommandResult, read_file, run_command, write_file }
+import ./questions { Answer }
 
 // In 2025 nothing is sensitive. In 2026 all the tin is Acme's.
 const records = """
@@ -38,11 +39,20 @@ const report_for_2025 = """
 
   """
 
-// The programs that the command may start. Any but these three is the command itself.
+// The programs that the command may start. Any but these is the command itself.
 fn other_program(name: Str) -> u8 {
   if name.ends_with("broken") { return 7 }
   if name.ends_with("sound") {
     return solve() catch _ { 1 }
+  }
+
+  if name.ends_with("failing") {
+    _ = tasks.sleep(1s)
+    return 1
+  }
+
+  if name.ends_with("narrow") {
+    return solve_narrowly() catch _ { 1 }
   }
 
   if name.ends_with("stuck") {
@@ -51,6 +61,13 @@ fn other_program(name: Str) -> u8 {
   }
 
   main()
+}
+
+// Gives the lowest figures for both ends.
+fn solve_narrowly() -> u8 {
+  answer = simplex.solve(json.decode<Question>(io.read_stdin())) else return 1
+  io.write_stdout(json.encode(Answer { ..answer, highest: answer.lowest }))
+  0
 }
 
 fn with_tool(scene: fn()) {
@@ -105,6 +122,25 @@ test "a solver that hangs doesn't use up a sound spare's time" with scenarios {
       "{release_all} --solver /bin/stuck --solver /bin/sound --timeout 300ms --deadline 6s"
     )
     expect result.exit_code == 0 and result.stdout.count("released ") == 6
+  })
+}
+
+test "nor does one that fails slowly, or finds too little" with scenarios {
+  (faulty, is_first) = (each("/bin/failing", "/bin/narrow"), each(true, false))
+  (first, second) = if is_first { (faulty, "/bin/sound") } else { ("/bin/sound", faulty) }
+  with_tool(() => {
+    write_file("trades.csv", run_command("invent").stdout)
+    start = Clock.monotonic()
+    alone = run_command("{release_all} --solver /bin/sound")
+
+    // It may take a second to find out that a solver fails.
+    time = (Clock.monotonic() - start) * 3 + if first == "/bin/failing" { 1s } else { 0s }
+    expect run_command("{release_all}2 --solver {first} --solver {second} --deadline {time.ms()}ms")
+      == alone
+    for line in alone.stdout.lines() {
+      name = line.trim_prefix("released ").cut(':').0
+      expect read_file("out2/{name}") == read_file("out/{name}")
+    }
   })
 }
 
