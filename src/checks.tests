@@ -13,8 +13,10 @@ type Manner =
   | hangs_until(MonotonicTime)  // and takes a second over any question that comes later
   | uneven                      // takes longer over some targets than over others
   | crashes
-  | lies  // says that the target could be anything
-  | lazy  // gives one true solution for both ends
+  | crashes_at_times  // takes five seconds to crash on every other target
+  | lies              // says that the target could be anything
+  | lazy              // gives one true solution for both ends
+  | timid             // only goes halfway up the range
 
 // Counts the solvers that are running.
 shared port Load = Counter { change, peak }
@@ -43,11 +45,20 @@ FakeSolvers is Solvers {
       :hangs_until(end) => if Clock.monotonic() < end { time = 24h }
       :uneven => time = uneven_time(question.target)
       :crashes => return :failed("crashed")
+      :crashes_at_times => if question.target % 2 == 0 {
+        _ = tasks.sleep(5s)
+        return :failed("crashed")
+      }
       :lies => {
         answer.lowest[question.target] = 0
         answer.highest[question.target] = question.ceiling
       }
       :lazy => answer.highest = answer.lowest
+      :timid => {
+        ceiling = (answer.lowest[question.target] + answer.highest[question.target]) / 2
+        answer =
+          simplex.solve(Question { ..question, ceiling }) else panic("the lowest is below it")
+      }
     }
 
     Load.change(1)
@@ -172,6 +183,37 @@ test "one sound solver is enough, and gives the same tables as it would alone" {
   var manners = List.filled_by(each(1, 2), _ => any_fault())
   manners.insert(each(0..=manners.size), :takes(1s))
   expect run(groups, manners) == run(groups, [:takes(1s)])
+}
+
+// Returns the tables of three years. Eight companies have little enough trade to dominate many
+// cells.
+fn drawn_years(seed: Int, layout: Layout, insiders: Bool) -> List<Group> {
+  plan = Plan.new(layout.tables.words().map(word => copy word), ["year"])
+  var rng = random.new(seed)
+  most = if rng.below(3) == 0 { 3 } else { 999 }
+  all_trades = List.filled_by(rng.between(60, 120), _ => Trade {
+    company: "{rng.below(8)}",
+    value: rng.below(most),
+    labels: plan.columns.map(column => "{rng.below(if column == "year" { 3 } else { 5 })}"),
+  })
+
+  tables.make_groups(all_trades, plan, Policy { ..samples.policy, insiders })
+}
+
+// Ten seconds are allowed for finding the fault, which is one timeout.
+test "no fault in one solver changes a sound one's tables, or triples its time" {
+  set_time_limit(120s)
+  sim.set_max_delay(0ms)
+  groups = drawn_years(each(0..3), each(Layout.all), insiders: each(false, true))
+  start = Clock.monotonic()
+  alone = run(groups, [:takes(1s)])
+  time = (Clock.monotonic() - start) * 3 + 10.5s
+
+  faults: List<Manner> = [:takes(1h), :crashes, :crashes_at_times, :lies, :lazy, :timid]
+  for fault in faults {
+    expect run(groups, [fault, :takes(1s)], time: time) == alone
+    expect run(groups, [:takes(1s), fault], time: time) == alone
+  }
 }
 
 fn times_asked(solver: Size) -> Int { Solvers.ask.calls.count(call => call.args.solver == solver) }
