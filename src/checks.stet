@@ -31,8 +31,7 @@ fn SolverOrder.move_to_back(edit self, solver: Size) { @solvers.sort_by(each => 
 
 type Reply = tasks.Within<Solvers.ask>
 
-// The suspect is the first solver that replied in time, with this answer or with a failure. So if
-// the answer proves too narrow, the suspect is faulty, and not just slow.
+// If the answer proves too narrow, the suspect is the solver that gave it.
 type Answered { answer: Answer, suspect: Size }
 
 type Verdict { pass: Pass?, suspect: Size }
@@ -304,19 +303,20 @@ fn get_answer(audit: Audit, place: Place, limits: Limits, set_aside: [Size]) -> 
       and answer == result.answer
   }
 
-  var failures = Map<Size, Text>(), suspect: Size? = none
+  var failures = Map<Size, Text>()
   while set_aside.size + failures.size < limits.solver_count {
-    // Only once there's a job is the solver chosen, since another may have timed out meanwhile.
+    // Only once there's a job is the solver chosen, since another may have failed meanwhile.
     // That's also when its timeout starts, so waiting in line doesn't use it up.
     (solver, reply) = jobs.with_job(place, () => {
       ask_next(set_aside + failures.keys(), audit.question(place.at), limits.timeout)
     }) else fail Reason.out_of_time
 
+    // A call that's stopped because its group has given up says nothing about the solver.
     if tasks.is_canceled() { fail Reason.out_of_time }
     failures[solver] = match reply {
       :whole(:answered(answer)) if audit.accepts(answer) => return Answered {
         answer,
-        suspect: suspect else solver,
+        suspect: solver,
       }
       :whole(:answered(_)) => "gave figures that don't fit the tables"
       :whole(:failed(why)) => why
@@ -324,7 +324,7 @@ fn get_answer(audit: Audit, place: Place, limits: Limits, set_aside: [Size]) -> 
       :whole(:timed_out | :canceled) | :cut_short(_) => "timed out"
     }
 
-    if not is_late(reply) { suspect = suspect else solver }
+    Lineup.move_to_back(solver)
   }
 
   lines = failures.keys().sorted().map(solver => "solver {solver + 1} {failures[solver]}")
@@ -334,14 +334,8 @@ fn get_answer(audit: Audit, place: Place, limits: Limits, set_aside: [Size]) -> 
 // Asks the first solver in the lineup that isn't among `others`, and says which that was.
 fn ask_next(others: [Size], question: Question, timeout: Duration) -> (Size, Reply) {
   solver = Lineup.first_except(others) else panic("a solver is left to try")
-  reply = ask_within(solver, question, timeout)
-
-  // A call that's stopped because its group has given up says nothing about the solver.
-  if is_late(reply) and not tasks.is_canceled() { Lineup.move_to_back(solver) }
-  (solver, reply)
+  (solver, ask_within(solver, question, timeout))
 }
-
-fn is_late(reply: Reply) -> Bool { reply is :whole(:timed_out | :canceled) | :cut_short(_) }
 
 fn ask_within(solver: Size, question: Question, timeout: Duration) -> Reply {
   tasks.within(timeout, () => Solvers.ask(solver, question))

@@ -145,9 +145,9 @@ test "a free job goes at once to the group with the fewest sensitive cells" {
   }
 }
 
-// Each of its two rounds takes 2 s. The other group only has the job for a second between them.
+// Its first round takes 2 s. The other group only has the job for a second before the next one.
 test "a question keeps its place in line for the next solver" {
-  expect run([one(), one()], [:lies, :takes(1s)], jobs: 1, time: 5.5s) == [one_passed, late]
+  expect run([one(), one()], [:lies, :takes(1s)], jobs: 1, time: 4.5s) == [one_passed, late]
 }
 
 test "a timeout is never a pass, even if the right answer follows" {
@@ -218,11 +218,11 @@ test "no fault in one solver changes a sound one's tables, or triples its time" 
 
 fn times_asked(solver: Size) -> Int { Solvers.ask.calls.count(call => call.args.solver == solver) }
 
-test "a solver that hangs only gets the questions that start before its first timeout" {
-  (jobs, hanging_count) = (each(1, 2, 5), each(1, 2))
+test "a solver that's no use only gets the questions that start before its first failure" {
+  (jobs, faulty_count) = (each(1, 2, 5), each(1, 2))
   groups = List.filled(each(1, 4), three())
-  var manners = List<Manner>.filled(hanging_count, :takes(1h))
-  sound = each(0..=hanging_count)
+  var manners = List<Manner>.filled(faulty_count, each(:takes(1h), :crashes, :lies))
+  sound = each(0..=faulty_count)
   manners.insert(sound, :takes(1s))
   expect run(groups, manners, jobs).all(text => text == three_passed)
   for solver in 0..manners.size {
@@ -241,11 +241,21 @@ test "a solver that has timed out is still enough, if the others are no use" {
   expect run(groups, manners, jobs: 1) == [one_passed, three_passed]
 }
 
-test "a solver only loses its place by its own timeout" {
-  (manner, time, first) =
-    each((Manner.takes(11s), 1m, 1), (Manner.takes(11s), 5s, 0), (Manner.crashes, 1m, 0))
-  with Solvers = FakeSolvers { manners: [manner] }, Lineup = SolverOrder { solvers: [0, 1] } {
-    _ = tasks.limit_waits(time, () => ask_next([], Audit.new(one()).question(0), 10s))
+// The second solver is sound, so the first is only ahead of it afterward if it has kept its place.
+test "a solver only loses its place by its own fault" {
+  (manner, time, first) = each(
+    (Manner.takes(1s), 1m, 0),
+    (Manner.takes(11s), 1m, 1),
+    (Manner.takes(11s), 5s, 0),
+    (Manner.crashes, 1m, 1),
+    (Manner.lies, 1m, 1),
+  )
+
+  limits = Limits { jobs: 1, solver_count: 2, timeout: 10s, deadline: Clock.monotonic() + time }
+  with Solvers = FakeSolvers { manners: [manner, :takes(1s)] },
+      Jobs = Line.new(1),
+      Lineup = SolverOrder { solvers: [0, 1] } {
+    _ = check_group(one(), 0, limits)
     expect Lineup.first_except([]) == first
   }
 }
