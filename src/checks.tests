@@ -185,19 +185,18 @@ test "one sound solver is enough, and gives the same tables as it would alone" {
   expect run(groups, manners) == run(groups, [:takes(1s)])
 }
 
-// Returns the tables of three years. Eight companies have little enough trade to dominate many
-// cells.
+// Returns the tables of three years. The odd giant trade takes several rectangles to protect.
 fn drawn_years(seed: Int, layout: Layout, insiders: Bool) -> List<Group> {
   plan = Plan.new(layout.tables.words().map(word => copy word), ["year"])
   var rng = random.new(seed)
-  most = if rng.below(3) == 0 { 3 } else { 999 }
-  all_trades = List.filled_by(rng.between(60, 120), _ => Trade {
+  (count, most) = if seed % 3 == 0 { (90, 3) } else { (450, 99) }
+  all_trades = List.filled_by(count, _ => Trade {
     company: "{rng.below(8)}",
-    value: rng.below(most),
-    labels: plan.columns.map(column => "{rng.below(if column == "year" { 3 } else { 5 })}"),
+    value: rng.below(most) * if rng.below(50) == 0 { 100 } else { 1 },
+    labels: plan.columns.map(column => "{rng.below(if column == "year" { 3 } else { 6 })}"),
   })
 
-  tables.make_groups(all_trades, plan, Policy { ..samples.policy, insiders })
+  tables.make_groups(all_trades, plan, Policy { dominance: 70, margin: 50, insiders })
 }
 
 // Ten seconds are allowed for finding the fault, which is one timeout.

@@ -131,12 +131,12 @@ test "nor does one that fails slowly, or finds too little" with scenarios {
   with_tool(() => {
     write_file("trades.csv", run_command("invent").stdout)
     start = Clock.monotonic()
-    alone = run_command("{release_all} --solver /bin/sound")
+    alone = run_command("{release_all} --solver /bin/sound --margin 80")
 
     // It may take a second to find out that a solver fails.
     time = (Clock.monotonic() - start) * 3 + if first == "/bin/failing" { 1s } else { 0s }
-    expect run_command("{release_all}2 --solver {first} --solver {second} --deadline {time.ms()}ms")
-      == alone
+    options = "--solver {first} --solver {second} --margin 80 --deadline {time.ms()}ms"
+    expect run_command("{release_all}2 {options}") == alone
     for line in alone.stdout.lines() {
       name = line.trim_prefix("released ").cut(':').0
       expect read_file("out2/{name}") == read_file("out/{name}")
