@@ -42,7 +42,7 @@
   After that, cells are only hidden around the first range that's still too narrow, going by company
   and then by cell. Companies are in the order of their names without spaces, and not of their trades.
 - With `--insiders`, columns are also linked if they are without any one company's trades.
-- A range that the command can show to be wide enough by itself is put to no solver. So a set that has
+- A company's range that the command can show to be wide enough by itself is put to no solver. So a set that has
   no sensitive cell, and is safe once its cells of two companies are hidden, may need none.
 - Tables that form a ring (product by partner, partner by port and port by product) are refused, since
   checking rows and columns isn't enough for them.
@@ -55,13 +55,16 @@
   counts as a set, and isn't linked.
 - Connected tables are withheld once every solver has failed on one of their cells. Each gets one try
   at a question, so to retry a solver, name it twice. If a range stays too narrow and hiding more
-  won't help, their checks start afresh without the first solver that replied in time about that
-  cell, and so on until none is left. If it's a company's range, only the checks against insiders start
-  afresh. The report names the cell, and not the company.
-- Each time that a solver times out, it goes behind all the others for the rest of the run, in every
-  set, and also for questions that are already waiting for a job. It's still tried when the others
-  fail or their ranges stay too narrow. The report numbers and lists solvers as the command line
-  does.
+  won't help, their checks start afresh without the solver that found that range, and so on until
+  none is left. If it's a company's range, only the checks against insiders start afresh. The report
+  names the cell, and not the company.
+- They also start afresh as soon as a solver is caught finding too little, if a spare is left. It's
+  caught if a range that doesn't pass leaves out the true figure, or the command finds figures that
+  show it to be wide enough. A solver then still has to pass the cell. The last one left is believed.
+- Each time that a solver times out, fails, gives figures that don't fit or is caught, it goes behind
+  all the others for the rest of the run, in every set, and also for questions that are already waiting
+  for a job. It's still tried when the others fail or their ranges stay too narrow. The report numbers
+  and lists solvers as the command line does.
 - Sets are ranked by their number of sensitive cells, fewest first, with ties in the report's order. A
   cell that several tables show counts once. They start in that order, with up to twice as many
   under way as there are jobs, so a set with no sensitive cell never waits for a solver. With

@@ -37,7 +37,7 @@ cross the two columns in its place.
 | `--margin` | 15 | How many percent the deduced range has to reach below and above such a figure |
 | `--insiders` | off | Whether figures are kept from rival companies too, as described below |
 | `--largest-first` | off | Whether rows are listed by their totals and not by their labels, as described below |
-| `--solver` | its own | A solver program. Repeat it for spares, which are tried in order. One that times out goes to the back |
+| `--solver` | its own | A solver program. Repeat it for spares, which are tried in order. One that times out, fails or is caught in a wrong answer goes to the back |
 | `--jobs` | 4 | How many solvers run at once |
 | `--timeout` | 30s | How long a solver gets for one question |
 | `--deadline` | 10m | How long after the start it gives up on tables that haven't passed |
@@ -137,7 +137,11 @@ without going over `ceiling`:
 An answer counts once the solver has printed all of it and exited with 0 in time. Any helper process
 that it leaves is stopped at once, so a solver that prints by way of one has to wait for it.
 
-An answer isn't trusted: both ends have to fit the tables.
+An answer isn't trusted: both ends have to fit the tables. If there's a spare, a range that's too narrow
+is doubted too. The spare takes over if that range leaves out the true figure, or if the command finds a
+wide enough one by itself. The command always finds one that's there if the tables form a single chain,
+as `a,b b,c` do. In other layouts a solver that finds too little may go unnoticed, and have more cells
+hidden than a sound one would.
 
 **Keep the questions as secret as the trades.** They're meant to hold no hidden figure. But each is
 made from the tables as they stand at the time, and the first are asked before enough is hidden. Those
@@ -191,7 +195,7 @@ Those proofs say what's never released, and not that anything is. Only tested:
   their bytes, and naming its file.
 - That `--largest-first` chooses the order, and changes neither what's hidden nor the report.
 - That a solver is cut short at its timeout and reported as late, that the checks get your deadline,
-  that spares take over and in what order, the limit on jobs and which set gets one, that tables which
+  that spares take over, how soon and in what order, the limit on jobs and which set gets one, that tables which
   pass in time are saved while others are stuck, the report, and that a crash or a failing disk leaves
   each table whole or missing. These run on a simulated clock and under simulated faults.
 - That a solver's helpers are stopped, and neither cost it its answer nor hold up the run.

@@ -193,6 +193,13 @@ pub fn Audit.accepts(self, answer: Answer) -> Bool {
   @figures_from(answer.lowest) is not none and @figures_from(answer.highest) is not none
 }
 
+// Whether the answer's range takes in the cell's real figure, as any right answer's does.
+pub fn Audit.has_true_figure(self, at: Size, answer: Answer) -> Bool {
+  @figures_from(answer.lowest) is some(lower)
+    and @figures_from(answer.highest) is some(higher)
+    and lower[at] <= @group.cells[at].value <= higher[at]
+}
+
 // Returns a pass if the answer shows that the cell's range is wide enough.
 pub fn Audit.judge(self, at: Size, answer: Answer) -> Pass? {
   claim if result is some(pass) { pass.is_for(self) }

@@ -36,7 +36,7 @@ type Answered { answer: Answer, suspect: Size }
 
 type Verdict { pass: Pass?, suspect: Size }
 
-// A cell whose range stays too narrow, though hiding more won't help.
+// A cell whose range is too narrow by the suspect's answer, though hiding more won't help.
 type Impasse { at: Size, suspect: Size }
 
 pub data Limits {
@@ -133,10 +133,13 @@ fn protect(group: Group, rank: Size, limits: Limits) -> Approved {
     })
 
     pass_unaided(edit inquiry, shifter)
-    check_insiders(edit inquiry, rank, limits, set_aside)
-    impasse = hide_from_insiders(edit inquiry, finder, shifter, rank, limits, set_aside)
-      else return inquiry.approved() else panic("every check has passed")
-    set_suspect_aside(edit set_aside, impasse, group, limits)
+    {
+      check_insiders(edit inquiry, rank, limits, set_aside)
+      hide_from_insiders(edit inquiry, finder, shifter, rank, limits, set_aside)
+      return inquiry.approved() else panic("every check has passed")
+    } catch Impasse(impasse) {
+      set_suspect_aside(edit set_aside, impasse, group, limits)
+    }
   }
 }
 
@@ -150,15 +153,31 @@ fn protect_from_public(
   proved require group.link is none
   claim if succeeds { identical(result.audit.group, group) }
 
+  loop {
+    return check_in_rounds(group, finder, rank, limits, set_aside) catch Impasse(impasse) {
+      set_suspect_aside(edit set_aside, impasse, group, limits)
+      continue
+    }
+  }
+}
+
+fn check_in_rounds(
+  group: Group,
+  finder: Finder,
+  rank: Size,
+  limits: Limits,
+  set_aside: [Size],
+) -> Cleared {
+  proved require group.link is none
+  claim if succeeds { identical(result.audit.group, group) }
+
   var audit = Audit.new(group)
   loop {
     suspects = check_pending(edit audit, rank, limits, set_aside)
     if audit.cleared() is some(cleared) { return cleared }
-    if hide_more(edit audit, finder) { continue }
-
-    impasse = Impasse { at: audit.pending()[0], suspect: suspects[0] }
-    set_suspect_aside(edit set_aside, impasse, group, limits)
-    audit = Audit.new(group)
+    if not hide_more(edit audit, finder) {
+      fail Impasse { at: audit.pending()[0], suspect: suspects[0] }
+    }
   }
 }
 
@@ -167,6 +186,18 @@ fn protect_from_public(
 fn set_suspect_aside(edit set_aside: List<Size>, impasse: Impasse, group: Group, limits: Limits) {
   set_aside.push(impasse.suspect)
   if set_aside.size >= limits.solver_count { fail Reason.too_narrow(group.cells[impasse.at].name) }
+}
+
+// Fails if an answer that didn't pass is sure to be wrong, and there's another solver to turn to.
+// Believing it could hide most of the group, a round at a time, before an impasse showed by itself.
+fn doubt(audit: Audit, at: Size, answered: Answered, limits: Limits, set_aside: [Size]) {
+  if set_aside.size + 1 >= limits.solver_count { return }
+  is_wrong = not audit.has_true_figure(at, answered.answer)
+    or (Shifter.new(audit.group).answer(audit, at) is some(own) and audit.ends(at, own) is not none)
+  if is_wrong {
+    Lineup.move_to_back(answered.suspect)
+    fail Impasse { at, suspect: answered.suspect }
+  }
 }
 
 // Returns the suspect for each cell that doesn't pass.
@@ -178,7 +209,9 @@ fn check_pending(edit audit: Audit, rank: Size, limits: Limits, set_aside: [Size
   // gigabytes. Only what it shows is kept.
   verdicts = tasks.map(audit.pending(), max_tasks: limits.jobs * tasks_per_job, at => {
     answered = get_answer(audit, Place { rank, at }, limits, set_aside)
-    Verdict { pass: audit.judge(at, answered.answer), suspect: answered.suspect }
+    pass = audit.judge(at, answered.answer)
+    if pass is none { doubt(audit, at, answered, limits, set_aside) }
+    Verdict { pass, suspect: answered.suspect }
   })
 
   prove every verdict in verdicts {
@@ -235,7 +268,10 @@ fn check_insiders(edit inquiry: Inquiry, rank: Size, limits: Limits, set_aside: 
     give_way()
     Check { company, at } = check
     view = inquiry.view(company)
-    view.judge(at, get_answer(view.audit, Place { rank, at, company }, limits, set_aside).answer)
+    answered = get_answer(view.audit, Place { rank, at, company }, limits, set_aside)
+    pass = view.judge(at, answered.answer)
+    if pass is none { doubt(view.audit, at, answered, limits, set_aside) }
+    pass
   })
 
   prove every verdict in passes {
@@ -256,7 +292,7 @@ fn hide_from_insiders(
   rank: Size,
   limits: Limits,
   set_aside: [Size],
-) -> Impasse? {
+) {
   proved require inquiry.audit.group.link is none
   claim identical(inquiry.audit.group, old inquiry.audit.group)
     and inquiry.usual == old inquiry.usual
@@ -276,13 +312,12 @@ fn hide_from_insiders(
         break
       }
 
+      doubt(view.audit, at, answered, limits, set_aside)
       more = finder.cells_to_hide(view.audit, at)
-      if more.is_empty() { return Impasse { at, suspect: answered.suspect } }
+      if more.is_empty() { fail Impasse { at, suspect: answered.suspect } }
       for cell in more { inquiry.hide(cell) }
     }
   }
-
-  none
 }
 
 // Lets other groups hear from their solvers during a long computation, and notices the deadline.

@@ -175,6 +175,13 @@ test "a spare takes over from a solver that never finds a range" {
   expect run([one()], [:lazy, :takes(1s)]) == [one_passed]
 }
 
+// Each rectangle lets the cell fall by 5 and rise by 11, so the middle of its range only gains 3.
+test "a solver that finds too little has more cells hidden only if it has no spare" {
+  group = samples.group_of(["100* 12 12 12 12 12", "60 6 6 6 6 6"])
+  expect run([group], [:timid, :takes(1s)]) == ["xxxx...xxxx.........."]
+  expect run([group], [:timid]) == ["xxxxxx.xxxxxx........"]
+}
+
 fn any_fault() -> Manner { each(:takes(1h), :hangs_on(4), :crashes, :lies, :lazy) }
 
 // The last group needs two small rectangles, so a solver that misses that has more cells hidden.
@@ -248,6 +255,7 @@ test "a solver only loses its place by its own fault" {
     (Manner.takes(11s), 5s, 0),
     (Manner.crashes, 1m, 1),
     (Manner.lies, 1m, 1),
+    (Manner.lazy, 1m, 1),
   )
 
   limits = Limits { jobs: 1, solver_count: 2, timeout: 10s, deadline: Clock.monotonic() + time }
