@@ -6,6 +6,7 @@
 //
 // This only proposes cuts. Each is checked before it's used.
 import graph
+import ./networks { Edge, Network }
 import ./tables { Group }
 
 // To get from `total` to `cells`, split the totals of some sums into their parts, and gather the
@@ -22,10 +23,6 @@ pub type Chain {
   junctions: List<Junction>,
   next: Map<Size, Size>,  // the junction that each cell flows into
 }
-
-// A cell that has trade, and the junctions that it flows between. Junctions count from 1 here, and
-// 0 stands for where the whole chain starts and ends.
-pub data Edge { at: Size, from: Size, to: Size }
 
 // Returns every longest chain of the group's tables, once in each direction, unless it's too short.
 pub fn find(group: Group, min_tables: Size) -> List<Chain> {
@@ -71,7 +68,9 @@ fn Chain.add(edit self, group: Group, sum: Size, is_split: Bool) {
   @junctions.push(Junction { sum, is_split, ins, outs })
 }
 
-pub fn Chain.edges(self) -> List<Edge> {
+// Each cell that has trade is an edge. Junctions count from 1 there, and 0 stands for where the
+// whole chain starts and ends.
+pub fn Chain.network(self) -> Network {
   var edges = @junctions.first_items(1).map(first => Edge { at: first.ins[0], from: 0, to: 1 })
   for number, junction in @junctions {
     for at in junction.outs {
@@ -80,10 +79,8 @@ pub fn Chain.edges(self) -> List<Edge> {
     }
   }
 
-  edges
+  Network.new(edges, @junctions.size + 1, least: 1)
 }
-
-pub fn Chain.junction_count(self) -> Size { @junctions.size }
 
 // Returns the best cut for each total that has one above its floor.
 pub fn Chain.cuts(self, floors: [Int]) -> List<Cut> {
