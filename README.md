@@ -56,6 +56,8 @@ These times are for four cores, and the tables above unless others are named:
 | The same with `--insiders`, for about 800 companies | About 1.4 times as long: 21 seconds against 15 |
 | `invent --trades 300000 --products 200 --partners 100`, with 15,000 sensitive cells | About 2.5 minutes, in under 200 MB |
 | The same with `--insiders` | About 1.3 times as long, in under 230 MB |
+| `invent --trades 5000 --products 300 --partners 100`, as just `--table product,partner` | About 9 seconds, for 4,000 sensitive cells |
+| `invent --trades 10000 --products 500 --partners 100`, as just `--table product,partner` | About 30 seconds, for 7,700 sensitive cells |
 | `invent --trades 300000 --products 1000 --partners 50`, as just `--table product,partner` | Didn't finish in 6 minutes |
 | The trades and tables in test/deadline.sh, with `--margin 80` | The large year didn't finish in 3 minutes |
 
@@ -122,7 +124,9 @@ Two columns are then also linked if they're linked without any one company's tra
 ## Solvers
 
 A solver is a program that reads one question from standard input, prints the answer and exits with
-0. Without `--solver`, the command starts copies of itself as `solve`, which needs Linux.
+0. Without `--solver`, the command starts copies of itself as `solve`, which needs Linux. That's quick
+for one table or a single chain of them, such as `a,b b,c`. Where tables branch, as `a,b a,c a,d` do, or
+share only a hidden grand total, it can take a hundred times as long over a large sparse table.
 
     echo '{"unknowns":2,"equations":[{"plus":[0,1],"minus":[],"equals":7}],"target":0,"ceiling":99}' |
       tmp/main solve
@@ -140,8 +144,8 @@ that it leaves is stopped at once, so a solver that prints by way of one has to 
 An answer isn't trusted: both ends have to fit the tables. If there's a spare, a range that's too narrow
 is doubted too. The spare takes over if that range leaves out the true figure, or if the command finds a
 wide enough one by itself. The command always finds one that's there if the tables form a single chain,
-as `a,b b,c` do. In other layouts a solver that finds too little may go unnoticed, and have more cells
-hidden than a sound one would.
+but in other layouts a solver that finds too little may go unnoticed, and have more cells hidden than a
+sound one would.
 
 **Keep the questions as secret as the trades.** They're meant to hold no hidden figure. But each is
 made from the tables as they stand at the time, and the first are asked before enough is hidden. Those

@@ -6,6 +6,7 @@ import json
 import system
 import ./cells { Percent, Policy }
 import ./checks { Outcome }
+import ./flows
 import ./inventions
 import ./orders { Order }
 import ./plans { Plan }
@@ -131,7 +132,9 @@ fn invent(options: inventions.Options) -> u8 {
 
 fn solve() -> u8 {
   question = json.decode<Question>(io.read_stdin())
-  answer = simplex.solve(question) else fail error.other("the equations have no solution")
+  answer = flows.solve(question)
+    else simplex.solve(question)
+    else fail error.other("the equations have no solution")
   io.write_stdout("{json.encode(answer)}\n")
   0
 }

@@ -23,6 +23,8 @@ pub fn Network.new(take edges: List<Edge>, junction_count: Size, least: Int) -> 
   Network { edges, least, moves_from }
 }
 
+pub fn Network.junction_count(self) -> Size { @moves_from.size }
+
 // How much more flows into each junction than out of it.
 pub fn Network.surpluses(self, amounts: [Int]) -> List<Int> {
   var surpluses = List.filled(@moves_from.size, 0)

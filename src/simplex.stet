@@ -1,6 +1,6 @@
-// The solver that comes with the command: the dual simplex method in exact integers, with branch
-// and bound. It runs in a process of its own, and its answers are checked like any other solver's.
-// So if its numbers overflow, the panic only costs that answer.
+// How the command's own solver answers a question that isn't a network: the dual simplex method in
+// exact integers, with branch and bound. It runs in a process of its own, and its answers are
+// checked like any other solver's. So if its numbers overflow, the panic only costs that answer.
 import ./questions { Answer, Equation, Question }
 
 // An equation: the coefficients times the variables add up to the constant.
