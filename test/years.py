@@ -21,6 +21,16 @@ def year_of_trades(rng, year, products):
     )
 
 
+def slow_year(rng, year):
+    """Every cell has two companies and none is sensitive, so it's ranked first and takes long."""
+    return "".join(
+        f"C{company},{year},p{product},q{partner},500\n"
+        for product in range(80)
+        for partner in range(50)
+        for company in rng.sample(range(2000), 2)
+    )
+
+
 def processor_time(pid):
     with open(f"/proc/{pid}/stat") as file:
         return sum(map(int, file.read().rpartition(")")[2].split()[11:13]))
@@ -57,3 +67,13 @@ def count_by(share, times):
 rng = random.Random(1)
 times = release("twelve", [year_of_trades(rng, year, 50) for year in range(2013, 2025)])
 assert count_by(2 / 3, times) >= 3, f"the years were saved at {times}"
+
+# However many years there are, and whatever is ranked ahead of them, a quarter have passed after two
+# thirds of the time that they take. Nor do they wait for a slow one.
+for count, products, slow_count in [(40, 25, 0), (12, 25, 1)]:
+    slow = [slow_year(rng, 1000 + year) for year in range(slow_count)]
+    usual = [year_of_trades(rng, 2000 + year, products) for year in range(count)]
+    times = release(f"{count}-{slow_count}", slow + usual)
+    slow_times, usual_times = times[:slow_count], times[slow_count:]
+    assert count_by(max(usual_times) * 2 / 3, usual_times) >= count / 4, f"they were saved at {times}"
+    assert count_by(max(usual_times), slow_times) == 0, f"they waited for the first: {times}"
