@@ -71,6 +71,8 @@
   `--insiders` such a set can take long too, so all the sets are under way at once.
 - A free job goes at once to the best-ranked set that has a question waiting. A running solver keeps
   its job, so one that hangs can delay other sets until its timeout.
+- Of the sets that have computing to do, the second by rank gets half as much time as the first, the
+  third a third as much, and so on. So they pass one after another, and a slow one stops no other.
 - Tables are saved as soon as they pass, and the deadline doesn't interrupt a save. The report is
   printed at the end.
 - The folder for `--out` has to be new or empty, and only one run can use it at a time.

@@ -21,8 +21,8 @@ hidden cells, and gets a line in the report:
 
 The report is for the office and not for the public, since it can name a sensitive cell.
 
-The years with the fewest sensitive cells get the solvers first, so a deadline that's too soon for
-all of them can still release some.
+The years with the fewest sensitive cells get the solvers first, and the most of the command's own
+time. So a deadline that's too soon for all of them can still release some, with `--insiders` too.
 
 Two columns that the tables use and no table crosses are *linked* in a set of `--each` labels if its
 trades above 0 can be divided into two lots that share no label in either column, as when some
@@ -202,6 +202,7 @@ Those proofs say what's never released, and not that anything is. Only tested:
   that spares take over, how soon and in what order, the limit on jobs and which set gets one, that tables which
   pass in time are saved while others are stuck, the report, and that a crash or a failing disk leaves
   each table whole or missing. These run on a simulated clock and under simulated faults.
+- That sets pass as the run goes on, even behind a slow one.
 - That a solver's helpers are stopped, and neither cost it its answer nor hold up the run.
 - Which linked set and which columns are named, and that the tables don't depend on jobs or timing.
 - With `--insiders`: that the other checks hide just what they would without it, that no more is hidden

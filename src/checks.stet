@@ -13,6 +13,7 @@ import ./rectangles { Finder }
 import ./shifts { Shifter }
 import ./solvers { Solvers }
 import ./tables { Group }
+import ./turns { Rota, Turns }
 
 // How many groups are under way for each job, and how many questions in each of them. With one to
 // spare, the right question is already in line when a job comes free.
@@ -77,10 +78,12 @@ pub fn check_groups<R: Owned, E>(
   solvers = List<Size>.filled_by(limits.solver_count, solver => solver)
 
   // Insiders can keep a group busy for long, whatever its rank and while jobs are free. So a few
-  // such groups mustn't keep the rest from starting.
+  // such groups mustn't keep the rest from starting. They then take turns at the processor.
   has_insiders = groups.any(group => not group.insiders.is_empty())
   max_tasks = if has_insiders { groups.size } else { limits.jobs * tasks_per_job }
-  var results = with Jobs = Line.new(limits.jobs), Lineup = SolverOrder { solvers } {
+  var results = with Jobs = Line.new(limits.jobs),
+      Turns = Rota.new(),
+      Lineup = SolverOrder { solvers } {
     tasks.map_index(groups.size, max_tasks: max_tasks, rank => {
       index = ranking[rank]
       (index, finish(groups[index], check_group(groups[index], rank, limits)))
@@ -128,11 +131,11 @@ fn protect(group: Group, rank: Size, limits: Limits) -> Approved {
   shifter = Shifter.new(group)
   loop {
     var inquiry = Inquiry.new(cleared, (audit, at) => {
-      give_way()
+      give_way(rank)
       shifter.answer(audit, at)
     })
 
-    pass_unaided(edit inquiry, shifter)
+    pass_unaided(edit inquiry, shifter, rank)
     {
       check_insiders(edit inquiry, rank, limits, set_aside)
       hide_from_insiders(edit inquiry, finder, shifter, rank, limits, set_aside)
@@ -175,7 +178,7 @@ fn check_in_rounds(
   loop {
     suspects = check_pending(edit audit, rank, limits, set_aside)
     if audit.cleared() is some(cleared) { return cleared }
-    if not hide_more(edit audit, finder) {
+    if not hide_more(edit audit, finder, rank) {
       fail Impasse { at: audit.pending()[0], suspect: suspects[0] }
     }
   }
@@ -227,12 +230,12 @@ fn check_pending(edit audit: Audit, rank: Size, limits: Limits, set_aside: [Size
 }
 
 // Hides a pattern around each cell that hasn't passed, and returns whether anything new was hidden.
-fn hide_more(edit audit: Audit, finder: Finder) -> Bool {
+fn hide_more(edit audit: Audit, finder: Finder, rank: Size) -> Bool {
   claim identical(audit.group, old audit.group)
 
   var has_hidden = false
   for at in audit.pending() {
-    give_way()
+    give_way(rank)
     for cell in finder.cells_to_hide(audit, at) {
       audit.hide(cell)
       has_hidden = true
@@ -243,19 +246,19 @@ fn hide_more(edit audit: Audit, finder: Finder) -> Bool {
 }
 
 // Passes the companies' ranges that the command's own figures show to be wide enough.
-fn pass_unaided(edit inquiry: Inquiry, shifter: Shifter) {
+fn pass_unaided(edit inquiry: Inquiry, shifter: Shifter, rank: Size) {
   claim identical(inquiry.audit, old inquiry.audit) and inquiry.usual == old inquiry.usual
 
   for company, checks in inquiry.pending().group_by(check => check.company) {
     view = inquiry.view(company)
     for check in checks {
-      if judge_unaided(view, check.at, shifter) is some(pass) { inquiry.record(pass) }
+      if judge_unaided(view, check.at, shifter, rank) is some(pass) { inquiry.record(pass) }
     }
   }
 }
 
-fn judge_unaided(view: View, at: Size, shifter: Shifter) -> insiders.Pass? {
-  give_way()
+fn judge_unaided(view: View, at: Size, shifter: Shifter, rank: Size) -> insiders.Pass? {
+  give_way(rank)
   view.judge(at, try shifter.answer(view.audit, at))
 }
 
@@ -265,7 +268,7 @@ fn check_insiders(edit inquiry: Inquiry, rank: Size, limits: Limits, set_aside: 
   claim identical(inquiry.audit, old inquiry.audit) and inquiry.usual == old inquiry.usual
 
   passes = tasks.map(inquiry.pending(), max_tasks: limits.jobs * tasks_per_job, check => {
-    give_way()
+    give_way(rank)
     Check { company, at } = check
     view = inquiry.view(company)
     answered = get_answer(view.audit, Place { rank, at, company }, limits, set_aside)
@@ -301,7 +304,7 @@ fn hide_from_insiders(
     Check { company, at } = check
     loop {
       view = inquiry.view(company)
-      if judge_unaided(view, at, shifter) is some(pass) {
+      if judge_unaided(view, at, shifter, rank) is some(pass) {
         inquiry.record(pass)
         break
       }
@@ -320,9 +323,9 @@ fn hide_from_insiders(
   }
 }
 
-// Lets other groups hear from their solvers during a long computation, and notices the deadline.
-fn give_way() {
-  if not tasks.yield_now() { fail Reason.out_of_time }
+// Lets other groups have their turns during a long computation, and notices the deadline.
+fn give_way(rank: Size) {
+  if not turns.wait(rank) { fail Reason.out_of_time }
 }
 
 // Tries each solver that isn't set aside, until one gives an answer that fits the tables.

@@ -261,6 +261,7 @@ test "a solver only loses its place by its own fault" {
   limits = Limits { jobs: 1, solver_count: 2, timeout: 10s, deadline: Clock.monotonic() + time }
   with Solvers = FakeSolvers { manners: [manner, :takes(1s)] },
       Jobs = Line.new(1),
+      Turns = Rota.new(),
       Lineup = SolverOrder { solvers: [0, 1] } {
     _ = check_group(one(), 0, limits)
     expect Lineup.first_except([]) == first
@@ -299,9 +300,9 @@ test "nothing passes after the deadline" {
   expect run([harmless()], [:takes(1s)], time: 0s) == [late]
 }
 
-test "a long computation notices the deadline" {
-  expect give_way() succeeds
-  expect tasks.limit_waits(0s, give_way) fails :out_of_time
+test "a long computation notices the deadline" with Turns = Rota.new() {
+  expect give_way(0) succeeds
+  expect tasks.limit_waits(0s, () => give_way(0)) fails :out_of_time
 }
 
 test "the deadline doesn't interrupt what's done with a group that has passed" {

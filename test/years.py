@@ -25,7 +25,7 @@ def slow_year(rng, year):
     """Every cell has two companies and none is sensitive, so it's ranked first and takes long."""
     return "".join(
         f"C{company},{year},p{product},q{partner},500\n"
-        for product in range(80)
+        for product in range(110)
         for partner in range(50)
         for company in rng.sample(range(2000), 2)
     )
@@ -70,7 +70,7 @@ assert count_by(2 / 3, times) >= 3, f"the years were saved at {times}"
 
 # However many years there are, and whatever is ranked ahead of them, a quarter have passed after two
 # thirds of the time that they take. Nor do they wait for a slow one.
-for count, products, slow_count in [(40, 25, 0), (12, 25, 1)]:
+for count, products, slow_count in [(40, 25, 0), (24, 25, 1)]:
     slow = [slow_year(rng, 1000 + year) for year in range(slow_count)]
     usual = [year_of_trades(rng, 2000 + year, products) for year in range(count)]
     times = release(f"{count}-{slow_count}", slow + usual)
