@@ -1,10 +1,7 @@
 # Notes
 
 ## Open questions
-- With `--largest-first`, where should a row go if its total is hidden? The ticket lists rows by their
-  totals, but that would break rules 4 and 9: an `x` between totals of 1020 and 990 is known to within
-  3%. So for now such a row goes by the least that its printed cells add up to, and may stand lower
-  than its true total would put it. Putting all such rows at the bottom would be as safe.
+None.
 
 ## Rules that must always hold
 1. A figure that one company dominates is never published, however its name is spaced.
@@ -17,12 +14,13 @@
 6. Tables that pass by the deadline are released, whatever happens to tables that aren't connected
    to them, and no others are.
 7. No table is saved for a set of `--each` labels that has linked columns.
-8. With sound solvers, a released table is the same whatever the jobs and timing. So a run that missed
-   its deadline can safely be repeated.
+8. With sound solvers, a released table is the same whatever the jobs, the timing and the deadline. So a
+   run that missed its deadline can safely be repeated.
 9. With `--insiders`, no table is released while any one company can narrow down a cell that's kept
    from it.
 10. A cell that's hidden without `--insiders` is hidden with it.
-11. A question holds no company's name, and no more than one company knows.
+11. A question holds no company's name, and no more than the tables show at that moment and one
+    company's own trades add.
 12. The order of a table's rows tells a reader nothing that its labels and published figures don't.
 13. With `--largest-first`, a table has the same rows as without it, each with the same figures and the
     same cells hidden.
@@ -46,7 +44,8 @@
   no sensitive cell, and is safe once its cells of two companies are hidden, may need none.
 - Tables that form a ring (product by partner, partner by port and port by product) are refused, since
   checking rows and columns isn't enough for them.
-- A solver is any program that speaks the JSON in README.md, and one comes with the command.
+- A solver is any program that speaks the JSON in README.md, and one comes with the command. One that
+  finds a range too narrow has learned the figure, so questions are as secret as the trades.
 - A cell with no trade is published as 0, and is never hidden, since readers tend to know it.
 - Tables count as connected if they share any cell, even just the grand total. So all the tables for
   one set of `--each` labels are connected, and no others are.
@@ -87,6 +86,6 @@
   spreadsheet would run as a formula gets a `'` in front.
 - With `--largest-first`, each table's rows go by their totals instead, largest first, with ties by
   their labels' bytes. A hidden total counts as the sum of its row's other entries, with 1 for each
-  `x`, even if it's only hidden to protect another cell.
+  `x`, even if it's only hidden to protect another cell. Its true place would break rules 4 and 9.
 - A file's name is its `--each` labels and its two columns, percent-encoded and joined by `+`. If
   that's too long for the disk, as some 40 Cyrillic letters are, the table is reported as unsaved.

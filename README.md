@@ -147,9 +147,9 @@ wide enough one by itself. The command always finds one that's there if the tabl
 but in other layouts a solver that finds too little may go unnoticed, and have more cells hidden than a
 sound one would.
 
-**Keep the questions as secret as the trades.** They're meant to hold no hidden figure. But each is
-made from the tables as they stand at the time, and the first are asked before enough is hidden. Those
-often give a sensitive figure away exactly.
+**Keep the questions as secret as the trades.** A solver that finds a range too narrow has learned the
+figure, and finding that is its job. Each question is made from the tables as they stand at the time,
+and the first are asked before enough is hidden. Those often give a sensitive figure away exactly.
 
 With `--insiders`, a question may be about the tables as one company sees them. Its shares are taken
 out of every figure, and the cells that were all its own have no unknown. So the question also holds
@@ -184,8 +184,8 @@ Proved, from the trades that were read to the text of each saved file:
   look the same in print get the same order, whatever their hidden figures.
 - A solver is sent just the question. That tells no more than which cell is being checked, and what the
   tables would show if they were printed at that moment. For a company, it also tells its shares and
-  which cells are all its own. It isn't proved, or true today, that a question holds no more than the
-  *released* tables: see "Solvers". A solver also runs with your rights, so it could open the trades.
+  which cells are all its own. So a question can hold more than the *released* tables do:
+  see "Solvers". A solver also runs with your rights, so it could open the trades.
 - A solver's answer is only used if its call is reported to have ended in time, and the checks only
   pass connected tables if the clock is still before the deadline that they were given.
 - No table is saved for a set of `--each` labels that has linked columns, and no solver is asked about
