@@ -268,7 +268,8 @@ fn check_insiders(edit inquiry: Inquiry, rank: Size, limits: Limits, set_aside: 
   claim identical(inquiry.audit, old inquiry.audit) and inquiry.usual == old inquiry.usual
 
   passes = tasks.map(inquiry.pending(), max_tasks: limits.jobs * tasks_per_job, check => {
-    give_way(rank)
+    // This needs no turn, since the line for jobs sets its pace, and that goes by rank too.
+    if not tasks.yield_now() { fail Reason.out_of_time }
     Check { company, at } = check
     view = inquiry.view(company)
     answered = get_answer(view.audit, Place { rank, at, company }, limits, set_aside)
