@@ -52,13 +52,13 @@ These times are for four cores, and the tables above unless others are named:
 
 | Trades | Time |
 |-|-|
-| `invent --trades 60000 --products 100 --partners 50` | 10 to 15 seconds, and 4 or 5 until the first year is saved |
-| The same with `--insiders`, for about 800 companies | About 1.4 times as long: 21 seconds against 15 |
-| `invent --trades 300000 --products 200 --partners 100`, with 15,000 sensitive cells | About 2.5 minutes, in under 200 MB |
-| The same with `--insiders` | About 1.3 times as long, in under 230 MB |
+| `invent --trades 60000 --products 100 --partners 50` | About 4 seconds, and 1.5 until the first year is saved |
+| The same with `--insiders`, for about 800 companies | About 3 times as long: 11 seconds |
+| `invent --trades 300000 --products 200 --partners 100`, with 15,000 sensitive cells | About 35 seconds, in under 200 MB |
+| The same with `--insiders` | About 5 times as long, in under 280 MB |
 | `invent --trades 5000 --products 300 --partners 100`, as just `--table product,partner` | About 9 seconds, for 4,000 sensitive cells |
 | `invent --trades 10000 --products 500 --partners 100`, as just `--table product,partner` | About 30 seconds, for 7,700 sensitive cells |
-| `invent --trades 300000 --products 1000 --partners 50`, as just `--table product,partner` | Didn't finish in 6 minutes |
+| `invent --trades 300000 --products 1000 --partners 50`, as just `--table product,partner` | About a minute |
 | The trades and tables in test/deadline.sh, with `--margin 80` | The large year didn't finish in 3 minutes |
 
 ## Largest rows first
