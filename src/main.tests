@@ -42,6 +42,7 @@ const report_for_2025 = """
 // The programs that the command may start. Any but these is the command itself.
 fn other_program(name: Str) -> u8 {
   if name.ends_with("broken") { return 7 }
+  if name.ends_with("false") { return 1 }
   if name.ends_with("sound") {
     return solve() catch _ { 1 }
   }
@@ -144,6 +145,46 @@ test "nor does one that fails slowly, or finds too little" with scenarios {
   })
 }
 
+// In 2024 nothing is sensitive. In 2025 the tin to North is all Acme's.
+fn write_two_years() {
+  write_file(
+    "trades.csv",
+    "company,year,product,partner,value\n"
+      + in_pairs(["2024,tin,North,50"])
+      + "Acme,2025,tin,North,100\n"
+      + in_pairs(["2025,tin,South,100", "2025,tea,North,100", "2025,tea,South,100"]),
+  )
+}
+
+const release_years = "release trades.csv --each year --table product,partner --out out"
+
+test "a solver that's named twice is tried twice" with scenarios {
+  with_tool(() => {
+    write_two_years()
+    expect run_command("{release_years} --solver /bin/false --solver /bin/false") == CommandResult {
+      exit_code: 1,
+      stdout: "released 2024+product+partner.csv: 4 cells, 0 sensitive, 0 more hidden\n"
+        + "withheld 2025+product+partner.csv: no answer for product=tin, partner=North: "
+        + "solver 1 ended with code 1; solver 2 ended with code 1\n",
+    }
+
+    expect read_file("out/2024+product+partner.csv")
+      == "product / partner,North,Total\ntin,100,100\nTotal,100,100\n"
+    expect read_file("out/2025+product+partner.csv") is none
+  })
+}
+
+test "a deadline of 0s withholds even a year that needs no solver" with scenarios {
+  with_tool(() => {
+    write_two_years()
+    names = [2024, 2025].map(year => "{year}+product+partner.csv")
+    lines = names.map(name => "withheld {name}: the deadline came before its checks had passed\n")
+    expect run_command("{release_years} --deadline 0s")
+      == CommandResult { exit_code: 1, stdout: lines.join("") }
+    expect names.all(name => read_file("out/{name}") is none)
+  })
+}
+
 test "the tables that passed are released at the deadline" with scenarios {
   with_tool(() => {
     start = Clock.monotonic()
@@ -178,6 +219,22 @@ test "the policy's options are used" with scenarios {
       == "released a+b.csv: 9 cells, 1 sensitive, 3 more hidden\n"
     expect run_command("release trades.csv --table a,b --out 50 --margin 50").exit_code == 0
     expect read_file("50/a+b.csv") != read_file("49/a+b.csv")
+  })
+}
+
+test "a company dominates from just the share given, and a label is encoded in a file's name"
+    with scenarios {
+  with_tool(() => {
+    write_file(
+      "trades.csv",
+      "company,year,product,partner,value\n"
+        + "Acme,2024/25,tin,North,60\nBolt,2024/25,tin,North,40\n"
+        + "Acme,2025/26,tin,North,59\nBolt,2025/26,tin,North,41\n",
+    )
+    expect run_command("{release_years} --dominance 60") == CommandResult {
+      stdout: "released 2024%2F25+product+partner.csv: 4 cells, 4 sensitive, 0 more hidden\n"
+        + "released 2025%2F26+product+partner.csv: 4 cells, 0 sensitive, 0 more hidden\n",
+    }
   })
 }
 
@@ -305,6 +362,40 @@ test "a mistake in the command or the trades releases nothing" with scenarios {
     expect run_command(release_all)
       == refusal("line 11: the value isn't a whole number from 0 to 10^15")
     expect saved_tables() == [false, false, false, false]
+  })
+}
+
+test "a ring of tables releases nothing" with scenarios {
+  with_tool(() => {
+    write_two_years()
+    ring = "--table product,partner --table partner,year --table year,product"
+    expect run_command("release trades.csv {ring} --out out") == refusal(
+      `--table "year,product" joins columns that other tables already link, which can't be checked`
+    )
+
+    expect read_file("out/product+partner.csv") is none
+  })
+}
+
+test "trades that add up to more than 10^15 release nothing" with scenarios {
+  with_tool(() => {
+    write_file(
+      "trades.csv",
+      "company,year,product,partner,value\nAcme,2024,tin,North,999999999999999\n"
+        + in_pairs(["2024,tin,North,1"]),
+    )
+    expect run_command(release_years) == refusal("line 4: the values add up to more than 10^15")
+    expect read_file("out/2024+product+partner.csv") is none
+  })
+}
+
+test "a folder that has an earlier table is left as it is" with scenarios {
+  with_tool(() => {
+    write_two_years()
+    write_file("out/old.csv", "an earlier table\n")
+    expect run_command(release_years) == refusal("the folder for --out isn't empty")
+    expect read_file("out/old.csv") == "an earlier table\n"
+    expect [2024, 2025].all(year => read_file("out/{year}+product+partner.csv") is none)
   })
 }
 
@@ -484,6 +575,25 @@ test "solve answers a question" with scenarios {
   with_tool(() => {
     expect run_command("solve", input: question)
       == CommandResult { stdout: `{"lowest":[0,7],"highest":[7,0]}` + "\n" }
+  })
+}
+
+test "solve stops at the ceiling if nothing else limits the target" with scenarios {
+  with_tool(() => {
+    equation = `{"plus":[0],"minus":[1],"equals":-7}`
+    input = `{"unknowns":2,"equations":[` + equation + `],"target":1,"ceiling":1000}`
+    expect run_command("solve", input: input)
+      == CommandResult { stdout: `{"lowest":[0,7],"highest":[993,1000]}` + "\n" }
+  })
+}
+
+test "solve answers in whole numbers a question that isn't a network" with scenarios {
+  with_tool(() => {
+    input = `{"unknowns":4,"equations":[{"plus":[0,1],"minus":[],"equals":3},`
+      + `{"plus":[1,2],"minus":[],"equals":3},{"plus":[0,2,3],"minus":[],"equals":3}],`
+      + `"target":3,"ceiling":1000}`
+    expect run_command("solve", input: input)
+      == CommandResult { stdout: `{"lowest":[1,2,1,1],"highest":[0,3,0,3]}` + "\n" }
   })
 }
 
