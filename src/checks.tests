@@ -2,9 +2,10 @@ import random
 import sim
 import ./cells { Percent, Policy }
 import ./plans { Plan }
-import ./questions { Equation }
+import ./questions { Equation, Question }
 import ./samples { Layout }
 import ./simplex
+import ./solvers { Solvers }
 import ./trades { Trade }
 
 type Manner =
@@ -262,7 +263,7 @@ test "a solver only loses its place by its own fault" {
   with Solvers = FakeSolvers { manners: [manner, :takes(1s)] },
       Jobs = Line.new(1),
       Turns = Rota.new(),
-      Lineup = SolverOrder { solvers: [0, 1] } {
+      Lineup = SolverOrder.new(2) {
     _ = check_group(one(), 0, limits)
     expect Lineup.first_except([]) == first
   }

@@ -9,6 +9,7 @@ import ./checks { Outcome }
 import ./flows
 import ./inventions
 import ./orders { Order }
+import ./panels
 import ./plans { Plan }
 import ./questions { Question }
 import ./releases
@@ -28,7 +29,7 @@ claim before tables.make_groups(all_trades, plan, policy) {
 }
 
 // A solver is only reached by way of the function whose claims say what it's asked.
-claim never uses Solvers.ask except [checks.get_answer]
+claim never uses Solvers.ask except [panels.Panel.get_answer]
 
 // Prepares trade tables for release, hiding every figure that would give a company away.
 type Command =
@@ -73,7 +74,7 @@ fn release(trades_file: Path, options: Release) -> u8 {
   _lock = releases.reserve_folder(folder)
 
   programs = Programs { named: options.solvers }
-  limits = checks.Limits {
+  limits = panels.Limits {
     jobs: options.jobs,
     solver_count: programs.count(),
     timeout: options.timeout,
