@@ -1,5 +1,6 @@
 import random
 import sim
+import ./audits { Audit }
 import ./cells { Percent, Policy }
 import ./plans { Plan }
 import ./questions { Equation, Question }
@@ -299,11 +300,6 @@ test "stuck groups give up their jobs at the timeout" {
 test "nothing passes after the deadline" {
   expect run([one(), one()], [:takes(5s)], jobs: 1, time: 7s) == [late, late]
   expect run([harmless()], [:takes(1s)], time: 0s) == [late]
-}
-
-test "a long computation notices the deadline" with Turns = Rota.new() {
-  expect give_way(0) succeeds
-  expect tasks.limit_waits(0s, () => give_way(0)) fails :out_of_time
 }
 
 test "the deadline doesn't interrupt what's done with a group that has passed" {

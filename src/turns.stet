@@ -5,6 +5,7 @@
 // third as much, and so on. A group that's waiting for a solver isn't counted.
 import sorted { SortedMap }
 import tasks { Notify }
+import ./reasons { Reason }
 
 // Turns are taken in order of when they're due, which is by a clock of their own. A long step, or a
 // poor rank, puts a group's next turn further off.
@@ -57,14 +58,14 @@ fn Rota.leave(edit self, turn: Turn) {
 }
 
 // Waits until the group may compute its next step, and lets others hear from their solvers
-// meanwhile. Returns false if the task is canceled first.
-pub fn wait(rank: Size) -> Bool {
+// meanwhile. A long computation also notices the deadline here, by failing.
+pub fn give_way(rank: Size) {
   bell = Notify.new()
   turn = Turns.join(rank, Clock.monotonic(), bell)
   if tasks.yield_now() and bell.wait_until(() => Turns.try_start(turn, Clock.monotonic())) {
-    return true
+    return
   }
 
   Turns.leave(turn)
-  false
+  fail Reason.out_of_time
 }

@@ -32,12 +32,18 @@ test "time that a group spends waiting for a solver isn't held against it" {
   expect rota.try_start(turn, start + 30s)
 }
 
+test "a long computation notices the deadline" with Turns = Rota.new() {
+  expect give_way(0) succeeds
+  expect tasks.limit_waits(0s, () => give_way(0)) fails :out_of_time
+}
+
 // Some stop for a solver between their steps, and one meets its deadline.
 test "nobody is left waiting, in whatever order the groups come and go" with Turns = Rota.new() {
   counts = simulate(only: [], () => tasks.map_index(4, rank => {
     tasks.limit_waits(if rank == 1 { 2.5s } else { 1h }, () => {
       var count = 0
-      while count < 5 and wait(rank) {
+      while count < 5 {
+        give_way(rank) catch _ { break }
         count += 1
         if rank % 2 == 1 { _ = tasks.sleep(1s) }
       }
