@@ -47,7 +47,10 @@ pub fn check_groups<R: Owned, E>(
 
 fn check_group(group: Group, rank: Size, limits: Limits) -> Outcome {
   claim if result is :passed(approved) { identical(approved.cleared.audit.group, group) }
-  claim if result is :passed(_) { last Clock.monotonic() returned now and now < limits.deadline }
+  claim if result is :passed(_) {
+    last Clock.monotonic() returned now and now < limits.deadline
+  }
+
   claim if group.link is some(link) { result is :withheld(:linked(named)) and named == link }
 
   if group.link is some(link) { return :withheld(:linked(link)) }

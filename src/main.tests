@@ -39,6 +39,8 @@ const report_for_2025 = """
 
   """
 
+pub const nothing_hidden = "9 cells, 0 sensitive, 0 more hidden"
+
 // The programs that the command may start. Any but these is the command itself.
 fn other_program(name: Str) -> u8 {
   if name.ends_with("broken") { return 7 }
@@ -71,7 +73,7 @@ fn solve_narrowly() -> u8 {
   0
 }
 
-fn with_tool(scene: fn()) {
+pub fn with_tool(scene: fn()) {
   files: [(Str, [u8])] = [("trades.csv", records)]
   scenarios.run(main, autostart: false, files: files, other_programs: other_program, scene)
 }
@@ -90,8 +92,16 @@ fn only_2025(reason: Str) -> CommandResult {
   CommandResult { exit_code: 1, stdout: report_for_2025 + withheld.join("") }
 }
 
-fn refusal(message: Str) -> CommandResult {
+pub fn refusal(message: Str) -> CommandResult {
   CommandResult { exit_code: 2, stderr: "hide-cells: {message}\n" }
+}
+
+// Returns each of these trades twice, once as Bolt's and once as Cole's, so that neither dominates.
+pub fn in_pairs(lines: [Str]) -> Text { lines.map(line => "Bolt,{line}\nCole,{line}\n").join("") }
+
+// Returns the trades of three companies that each have a third of these cells.
+pub fn in_threes(lines: [Str]) -> Text {
+  lines.map(line => "Cole,{line}\nDale,{line}\nEton,{line}\n").join("")
 }
 
 test "a total that's hidden in one table is hidden and protected in the other" with scenarios {
@@ -399,146 +409,6 @@ test "a folder that has an earlier table is left as it is" with scenarios {
   })
 }
 
-// In 2024, Acme's hidden tin would be metal's 400 less copper's 300.
-test "a grouping that only one year has releases nothing" with scenarios {
-  with_tool(() => {
-    write_file(
-      "trades.csv",
-      """
-        company,year,sector,product,partner,value
-        Acme,2024,metal,tin,north,100
-        Bolt,2024,metal,copper,north,150
-        Cole,2024,metal,copper,north,150
-        Bolt,2024,food,salt,north,40
-        Cole,2024,food,salt,north,40
-        Bolt,2025,food,salt,north,40
-        Cole,2025,metal,salt,north,40
-        """,
-    )
-    expect run_command(
-      "release trades.csv --each year --table product,partner --table sector,partner --out out"
-    ) == refusal("in 2024, product and sector are linked in a way that can't be checked")
-    expect read_file("out/2024+product+partner.csv") is none
-  })
-}
-
-// Returns each of these trades twice, once as Bolt's and once as Cole's, so that neither dominates.
-fn in_pairs(lines: [Str]) -> Text { lines.map(line => "Bolt,{line}\nCole,{line}\n").join("") }
-
-const sector_header = "company,value,product,sector,partner\n"
-
-// Acme's hidden tin to North would be metal's 400 less copper's 300.
-test "a grouping with an exception releases nothing" with scenarios {
-  zero_trade: Str = each("", "Acme,0,salt,metal,North\n")
-  tin = "Acme,100,tin,metal,North\n" + in_pairs(["100,tin,metal,South"])
-  others = in_pairs([
-    "150,copper,metal,North", "200,copper,metal,South", "10,salt,food,North", "15,salt,food,South",
-    "10,salt,chemicals,North", "15,salt,chemicals,South",
-  ])
-
-  with_tool(() => {
-    write_file("trades.csv", sector_header + tin + others + zero_trade)
-    expect run_command(
-      "release trades.csv --table product,partner --table sector,partner --out out"
-    ) == refusal("product and sector are linked in a way that can't be checked")
-    expect read_file("out/product+partner.csv") is none
-  })
-}
-
-test "columns aren't linked if a trade joins the lots, or a table crosses them" with scenarios {
-  lots = sector_header + in_pairs([
-    "50,tin,metal,North", "100,tin,metal,South", "10,salt,food,North", "15,salt,chemicals,South",
-    "20,salt,chemicals,North",
-  ])
-
-  (joining_trades, rows, columns) =
-    each((in_pairs(["5,salt,metal,North"]), "sector", "partner"), ("", "product", "sector"))
-  with_tool(() => {
-    write_file("trades.csv", lots + joining_trades)
-    expect run_command(
-      "release trades.csv --table product,partner --table {rows},{columns} --out out"
-    )
-      == CommandResult {
-        stdout: "released product+partner.csv: 9 cells, 0 sensitive, 0 more hidden\n"
-          + "released {rows}+{columns}.csv: 12 cells, 0 sensitive, 0 more hidden\n",
-      }
-  })
-}
-
-const partner_header = "company,value,partner,product,year,port\n"
-
-const release_partners =
-  "release trades.csv --each partner --table product,year --table product,port --out out"
-
-const year_and_port = "year and port are linked in a way that can't be checked"
-
-fn linked_trades(partner: Str) -> Text {
-  in_pairs(["50,{partner},tin,2024,East", "40,{partner},tea,2025,West"])
-}
-
-fn unlinked_trades(partner: Str) -> Text {
-  linked_trades(partner) + in_pairs(["30,{partner},tin,2024,West"])
-}
-
-fn partner_report(status: Str, partner: Str, detail: Str) -> Text {
-  ["year", "port"].map(column => "{status} {partner}+product+{column}.csv: {detail}\n").join("")
-}
-
-const nothing_hidden = "9 cells, 0 sensitive, 0 more hidden"
-
-test "one partner with linked columns in three is withheld, but one in two is refused"
-    with scenarios {
-  with_tool(() => {
-    two_partners = partner_header + unlinked_trades("Arvel") + linked_trades("Brenna")
-    write_file("trades.csv", two_partners)
-    expect run_command(release_partners) == refusal("in Brenna, {year_and_port}")
-
-    write_file("trades.csv", two_partners + unlinked_trades("Corvia"))
-    expect run_command(release_partners) == CommandResult {
-      exit_code: 1,
-      stdout: partner_report("released", "Arvel", nothing_hidden)
-        + partner_report("withheld", "Brenna", year_and_port)
-        + partner_report("released", "Corvia", nothing_hidden),
-    }
-  })
-}
-
-// A linked partner has a sensitive cell, so it would wait for the stuck solver if that were asked.
-// The file has the partners in the opposite order to the report's.
-test "whichever partners are linked, just those are withheld, unless they're half or more"
-    with scenarios {
-  is_linked = List.filled_by(each(1..=5), _ => each(false, true))
-  var lines = "", report = ""
-  for number, linked in is_linked {
-    partner = "p{number}"
-    if linked {
-      lines = linked_trades(partner) + "Acme,900,{partner},tin,2024,East\n" + lines
-      report += partner_report("withheld", partner, year_and_port)
-    } else {
-      lines = unlinked_trades(partner) + lines
-      report += partner_report("released", partner, nothing_hidden)
-    }
-  }
-
-  is_refused = is_linked.count(linked => linked) >= is_linked.count(linked => not linked)
-  with_tool(() => {
-    write_file("trades.csv", partner_header + lines)
-    start = Clock.monotonic()
-    expect run_command("{release_partners} --solver /bin/stuck") == match is_linked.find(true) {
-      some(first) if is_refused => refusal("in p{first}, {year_and_port}")
-      some(_) => CommandResult { exit_code: 1, stdout: report }
-      none => CommandResult { stdout: report }
-    }
-
-    expect Clock.monotonic() - start < 5s
-    for number, linked in is_linked {
-      for column in ["year", "port"] {
-        expect (read_file("out/p{number}+product+{column}.csv") is none) == (linked or is_refused)
-      }
-    }
-  })
-}
-
 test "a table that can't be saved is reported, and doesn't stop the others" with scenarios {
   with_tool(() => {
     write_file("trades.csv", "{records}\nAcme,{"1".repeat(300)},tea,north,Quay,0")
@@ -605,11 +475,6 @@ test "solve refuses a question that's damaged or has no answer" with scenarios {
       == refusal("names an unknown that doesn't exist")
     expect run_command("solve", input: question[..20]).exit_code == 2
   })
-}
-
-// Returns the trades of three companies that each have a third of these cells.
-fn in_threes(lines: [Str]) -> Text {
-  lines.map(line => "Cole,{line}\nDale,{line}\nEton,{line}\n").join("")
 }
 
 const tin_and_tea = "company,value,product,partner\n"
@@ -697,39 +562,6 @@ test "a total of two companies is protected in both its tables" with scenarios {
     counts = "9 cells, 0 sensitive, 0 more hidden, 6 more against insiders"
     expect run_command("{release_against_insiders} --table product,port") == CommandResult {
       stdout: "released product+partner.csv: {counts}\nreleased product+port.csv: {counts}\n",
-    }
-  })
-}
-
-test "a grouping that only one company's trades break is refused against insiders" with scenarios {
-  grouped = in_threes([
-    "100,tin,metal,North", "100,tin,metal,South", "100,salt,food,North", "100,salt,food,South",
-  ])
-
-  command = "release trades.csv --table product,partner --table sector,partner --out out"
-  with_tool(() => {
-    write_file("trades.csv", sector_header + grouped + "Acme,50,salt,metal,North\n")
-    expect run_command("{command} --insiders")
-      == refusal("product and sector are linked in a way that can't be checked")
-    expect run_command(command).exit_code == 0
-  })
-}
-
-test "a set that's only linked for one company is withheld against insiders" with scenarios {
-  others = unlinked_trades("Arvel") + unlinked_trades("Corvia")
-  brenna = linked_trades("Brenna") + "Acme,30,Brenna,tin,2024,West\n"
-
-  // Every cell that has trade is Bolt's and Cole's.
-  released = ["Arvel", "Corvia"].map(partner => {
-    "released {partner}+product+year.csv: {nothing_hidden}, 7 more against insiders\n"
-      + "released {partner}+product+port.csv: {nothing_hidden}, 8 more against insiders\n"
-  })
-
-  with_tool(() => {
-    write_file("trades.csv", partner_header + others + brenna)
-    expect run_command("{release_partners} --insiders") == CommandResult {
-      exit_code: 1,
-      stdout: released[0] + partner_report("withheld", "Brenna", year_and_port) + released[1],
     }
   })
 }
