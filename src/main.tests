@@ -17,7 +17,7 @@ const records = """
   Cole,2026,tea,south,Dock,30
   """
 
-const release_all =
+pub const release_all =
   "release trades.csv --each year --table product,partner --table product,port --out out"
 
 const expected_files: List<(Text, Text)> = [
@@ -38,6 +38,14 @@ const report_for_2025 = """
   released 2025+product+port.csv: 4 cells, 0 sensitive, 0 more hidden
 
   """
+
+pub const product_header = "company,value,product,partner\n"
+pub const release_products = "release trades.csv --table product,partner"
+pub const release_against_insiders = "{release_products} --insiders --out out"
+
+// A table of two products by three partners, which still lacks its tin to North and South.
+pub const tin_and_tea =
+  product_header + in_threes(["900,tin,West", "500,tea,North", "500,tea,South", "900,tea,West"])
 
 pub const nothing_hidden = "9 cells, 0 sensitive, 0 more hidden"
 
@@ -79,7 +87,7 @@ pub fn with_tool(scene: fn()) {
 }
 
 // Says which of the expected files are there, and checks that each of those is whole and right.
-fn saved_tables() -> List<Bool> {
+pub fn saved_tables() -> List<Bool> {
   expected_files.map(((name, expected)) => {
     text = read_file("out/{name}") else return false
     expect text == expected
@@ -474,240 +482,5 @@ test "solve refuses a question that's damaged or has no answer" with scenarios {
     expect run_command("solve", input: question.replace("[0,1]", "[0,2]"))
       == refusal("names an unknown that doesn't exist")
     expect run_command("solve", input: question[..20]).exit_code == 2
-  })
-}
-
-const tin_and_tea = "company,value,product,partner\n"
-  + in_threes(["900,tin,West", "500,tea,North", "500,tea,South", "900,tea,West"])
-
-const release_against_insiders = "release trades.csv --table product,partner --insiders --out out"
-
-test "cells are hidden from a rival just when its own trades would give a figure away"
-    with scenarios {
-  (tin, more) = each(
-    ("Acme,1000,tin,North\nBolt,800,tin,South\n", 2),
-    ("Acme,1000,tin,North\nACME,800,tin,South\nBolt,0,tin,South\n", 0),
-    (
-      "Acme,980,tin,North\nCole,10,tin,North\nDale,10,tin,North\n"
-        + "Bolt,780,tin,South\nCole,10,tin,South\nDale,10,tin,South\n",
-      2,
-    ),
-  )
-
-  with_tool(() => {
-    write_file("trades.csv", tin_and_tea + tin)
-    expect run_command(release_against_insiders) == CommandResult {
-      stdout: "released product+partner.csv: 12 cells, 2 sensitive, 2 more hidden, "
-        + "{more} more against insiders\n",
-    }
-
-    west = if more == 0 { "2700" } else { "x" }
-    expect read_file("out/product+partner.csv")
-      == "product / partner,North,South,West,Total\n"
-        + "tea,x,x,{west},5700\ntin,x,x,{west},4500\nTotal,2500,2300,5400,10200\n"
-  })
-}
-
-test "a rival's range only just reaches the margin in one year, and not in the next"
-    with scenarios {
-  years = [(2024, 76), (2025, 75)].map(((year, dale)) => {
-    "Acme,1000,tin,North,{year}\nBolt,200,tin,South,{year}\n"
-      + "Cole,75,tin,South,{year}\nDale,{dale},tin,South,{year}\n"
-      + in_threes([
-        "900,tin,West,{year}",
-        "500,tea,North,{year}",
-        "500,tea,South,{year}",
-        "900,tea,West,{year}",
-      ])
-  })
-
-  with_tool(() => {
-    write_file("trades.csv", "company,value,product,partner,year\n" + years.join(""))
-    counts = "12 cells, 1 sensitive, 3 more hidden"
-    expect run_command("{release_against_insiders} --each year") == CommandResult {
-      stdout: "released 2024+product+partner.csv: {counts}, 0 more against insiders\n"
-        + "released 2025+product+partner.csv: {counts}, 2 more against insiders\n",
-    }
-  })
-}
-
-test "a cell of two companies is hidden and protected, even at its floor" with scenarios {
-  (lines, margin, size) = each(
-    (
-      "Acme,600,tin,North\nBolt,400,tin,North\nCole,0,tin,North\n"
-        + in_threes(["500,tin,South", "500,tea,North", "500,tea,South"]),
-      15,
-      9,
-    ),
-    ("Acme,60,tin,North\nBolt,40,tin,North\n", 100, 4),
-  )
-
-  with_tool(() => {
-    write_file("trades.csv", "company,value,product,partner\n" + lines)
-    expect run_command("{release_against_insiders} --margin {margin}") == CommandResult {
-      stdout: "released product+partner.csv: {size} cells, 0 sensitive, 0 more hidden, "
-        + "4 more against insiders\n",
-    }
-  })
-}
-
-test "a total of two companies is protected in both its tables" with scenarios {
-  routes = ["North,Eastquay", "North,Saltmouth", "South,Eastquay", "South,Saltmouth"]
-  lines = routes.map(route => {
-    "Acme,100,tin,{route}\nBolt,100,tin,{route}\n" + in_threes(["500,tea,{route}"])
-  })
-
-  with_tool(() => {
-    write_file("trades.csv", "company,value,product,partner,port\n" + lines.join(""))
-    counts = "9 cells, 0 sensitive, 0 more hidden, 6 more against insiders"
-    expect run_command("{release_against_insiders} --table product,port") == CommandResult {
-      stdout: "released product+partner.csv: {counts}\nreleased product+port.csv: {counts}\n",
-    }
-  })
-}
-
-const release_products = "release trades.csv --table product,partner"
-const product_header = "company,value,product,partner\n"
-
-// Returns the labels between a saved table's header and its row of totals.
-fn rows_in(path: Str) -> Text {
-  lines = (read_file(path) else panic("{path} wasn't saved")).lines()
-  expect lines[0].starts_with("product / ") and lines[lines.size - 1].starts_with("Total,")
-  lines[1..lines.size - 1].map(line => copy line.cut(',').0).join(" ")
-}
-
-test "the largest rows come first, but only with the option" with scenarios {
-  (option, rows) = each((" --largest-first", "tin barley tea"), ("", "barley tea tin"))
-  with_tool(() => {
-    write_file(
-      "trades.csv",
-      product_header + in_threes([
-        "200,barley,North", "200,barley,South", "290,tea,North", "10,tea,South", "100,tin,North",
-        "3300,tin,South",
-      ]),
-    )
-    expect run_command("{release_products}{option} --out out") == CommandResult {
-      stdout: "released product+partner.csv: 12 cells, 0 sensitive, 0 more hidden\n",
-    }
-
-    expect rows_in("out/product+partner.csv") == rows
-  })
-}
-
-test "rows with equal totals go by their labels' bytes, and an empty one is listed" with scenarios {
-  with_tool(() => {
-    write_file(
-      "trades.csv",
-      product_header + "Acme,0,salt,North\n" + in_threes([
-        "100,tin,North", "100,tin,South", "200,tea,South", "150,Zinc,North", "50,Zinc,South",
-        "201,wool,North",
-      ]),
-    )
-    expect run_command("{release_products} --largest-first --out out") == CommandResult {
-      stdout: "released product+partner.csv: 18 cells, 0 sensitive, 0 more hidden\n",
-    }
-
-    expect rows_in("out/product+partner.csv") == "wool Zinc tea tin salt"
-  })
-}
-
-test "a row goes by its total even if most of that is in hidden cells" with scenarios {
-  with_tool(() => {
-    write_file(
-      "trades.csv",
-      product_header
-        + "Acme,2400,tin,North\nBolt,2400,tin,South\n"
-        + in_threes(["400,tin,West", "500,tea,North", "500,tea,South", "900,tea,West"]),
-    )
-    expect run_command("{release_products} --largest-first --out out") == CommandResult {
-      stdout: "released product+partner.csv: 12 cells, 2 sensitive, 2 more hidden\n",
-    }
-
-    expect read_file("out/product+partner.csv")
-      == "product / partner,North,South,West,Total\n"
-        + "tin,x,x,1200,6000\ntea,x,x,2700,5700\nTotal,3900,3900,3900,11700\n"
-  })
-}
-
-test "each year's tables go by their own totals" with scenarios {
-  lines = ["North,Quay", "North,Dock", "South,Quay", "South,Dock"].map(route => {
-    in_threes([
-      "300,2024,tea,{route}",
-      "100,2024,tin,{route}",
-      "200,2025,tea,{route}",
-      "400,2025,tin,{route}",
-    ])
-  })
-
-  with_tool(() => {
-    write_file("trades.csv", "company,value,year,product,partner,port\n" + lines.join(""))
-    names = ["2024", "2025"].flat_map(
-      year => ["partner", "port"].map(column => "{year}+product+{column}.csv")
-    )
-    expect run_command("{release_all} --largest-first")
-      == CommandResult { stdout: names.map(name => "released {name}: {nothing_hidden}\n").join("") }
-
-    expect names.map(name => rows_in("out/{name}")) == ["tea tin", "tea tin", "tin tea", "tin tea"]
-  })
-}
-
-test "the largest rows come first against insiders too" with scenarios {
-  with_tool(() => {
-    write_file(
-      "trades.csv",
-      tin_and_tea.replace("tea", "wool") + "Acme,1000,tin,North\nBolt,800,tin,South\n",
-    )
-    expect run_command("{release_against_insiders} --largest-first") == CommandResult {
-      stdout: "released product+partner.csv: 12 cells, 2 sensitive, 2 more hidden, "
-        + "2 more against insiders\n",
-    }
-
-    expect rows_in("out/product+partner.csv") == "wool tin"
-  })
-}
-
-test "--largest-first is in the help, and takes no value" with scenarios {
-  with_tool(() => {
-    expect run_command("release --help").stdout.contains("--largest-first")
-    result = run_command("{release_all} --largest-first=yes")
-    expect result.exit_code == 2
-      and result.stdout == ""
-      and result.stderr.contains("--largest-first")
-    expect saved_tables() == [false, false, false, false]
-  })
-}
-
-// If tin stood between barley and wool, Acme's figure would be known to be from 990 to 1020.
-test "a row's place doesn't give away its hidden total" with scenarios {
-  tin = each(700, 1000, 1200, 2700)
-  with_tool(() => {
-    write_file(
-      "trades.csv",
-      product_header
-        + "Acme,{tin},tin,North\nAcme,0,salt,North\n"
-        + in_pairs(["{(4000 - tin) / 2},tea,North"])
-        + in_threes(["340,barley,South", "330,wool,South", "335,tea,South"]),
-    )
-    expect run_command("{release_products} --largest-first --out out").exit_code == 0
-    expect read_file("out/product+partner.csv")
-      == "product / partner,North,South,Total\nbarley,0,1020,1020\ntea,x,1005,x\nwool,0,990,990\n"
-        + "tin,x,0,x\nsalt,0,0,0\nTotal,4000,3015,7015\n"
-  })
-}
-
-test "nor does it give away a total that's only hidden from insiders" with scenarios {
-  tin = each(700, 1000, 2500)
-  with_tool(() => {
-    write_file(
-      "trades.csv",
-      product_header
-        + in_pairs(["{tin / 2},tin,North"])
-        + in_threes(["{(4000 - tin) / 3},tea,North"])
-        + in_threes(["340,barley,South", "330,wool,South"]),
-    )
-    expect run_command("{release_against_insiders} --largest-first").exit_code == 0
-    expect read_file("out/product+partner.csv")
-      == "product / partner,North,South,Total\nbarley,0,1020,1020\nwool,0,990,990\n"
-        + "tea,x,0,x\ntin,x,0,x\nTotal,4000,2010,6010\n"
   })
 }
