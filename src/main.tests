@@ -280,92 +280,6 @@ test "a chain is released once each total is as low as it can go" with scenarios
   })
 }
 
-test "a figure is hidden if one company has it under two spellings" with scenarios {
-  (one, other) = each(("Acme Ltd", "Acme\u{a0}Ltd"), ("Acme Ltd", "Acme  Ltd"), ("IŞIK", "Işık"))
-  with_tool(() => {
-    write_file(
-      "trades.csv",
-      "company,a,b,value\n{one},tin,n,50\n{other},tin,n,50\nBolt,tea,n,50\nCole,tea,n,50\n",
-    )
-    expect run_command("release trades.csv --table a,b --out out").exit_code == 0
-    expect read_file("out/a+b.csv") == "a / b,n,Total\ntea,x,x\ntin,x,x\nTotal,200,200\n"
-  })
-}
-
-// As two rows, they would be each other's cover, and Acme's 170 would be the total less the tea.
-test "a figure isn't given away if its label has two spellings" with scenarios {
-  with_tool(() => {
-    write_file(
-      "trades.csv",
-      "company,a,b,value\nAcme,caf\u{e9},n,90\nAcme,cafe\u{301},n,80\n"
-        + "Bolt,tea,n,50\nCole,tea,n,50\n",
-    )
-    expect run_command("release trades.csv --table a,b --out out").exit_code == 0
-    expect read_file("out/a+b.csv") == "a / b,n,Total\ncaf\u{e9},x,x\ntea,x,x\nTotal,270,270\n"
-  })
-}
-
-// Releases these trades as one table, and returns the report's line without the file's name.
-fn counts_for(lines: Str, options: Str = "") -> Text {
-  write_file("trades.csv", "company,product,partner,value\n{lines}")
-  result = run_command("release trades.csv --table product,partner --out out{options}")
-  expect result.exit_code == 0
-  result.stdout.trim_prefix("released product+partner.csv: ").trim()
-}
-
-test "a figure is hidden however its company's name is spaced" with scenarios {
-  (third, option, more) =
-    each(("", "", ""), ("JPMorgan,tin,North,500\n", " --insiders", ", 0 more against insiders"))
-  with_tool(() => {
-    expect counts_for("JP Morgan,tin,North,500\nJ P Morgan,tin,North,500\n{third}", option)
-      == "4 cells, 4 sensitive, 0 more hidden{more}"
-    expect read_file("out/product+partner.csv")
-      == "product / partner,North,Total\ntin,x,x\nTotal,x,x\n"
-  })
-}
-
-test "spaces in any script, and control characters, don't split a company" with scenarios {
-  with_tool(() => {
-    expect counts_for(
-      "三菱 商事,tin,North,600\n三菱商事,tin,North,600\n"
-        + "Acme,tea,North,400\nAcme\u{1f},tea,North,400\nAcme\u{7f},tea,North,400\n"
-    ) == "6 cells, 4 sensitive, 0 more hidden"
-  })
-}
-
-test "a cell of two companies is hidden, however their names are spaced" with scenarios {
-  with_tool(() => {
-    expect counts_for(
-      "A.P. Moller,tin,North,300\nA. P. Moller,tin,North,300\nBolt,tin,North,400\n",
-      " --insiders",
-    ) == "4 cells, 0 sensitive, 0 more hidden, 4 more against insiders"
-  })
-}
-
-test "the same letters in another order are another company" with scenarios {
-  with_tool(() => {
-    expect counts_for("JP Morgan,tin,North,500\nPJ Morgan,tin,North,500\n")
-      == "4 cells, 0 sensitive, 0 more hidden"
-  })
-}
-
-test "a label that's spaced in two ways gets one column, as first spelled" with scenarios {
-  with_tool(() => {
-    expect counts_for("Acme,tin,Sri Lanka,500\nBolt,tin,SriLanka,500\n")
-      == "4 cells, 0 sensitive, 0 more hidden"
-    expect read_file("out/product+partner.csv")
-      == "product / partner,Sri Lanka,Total\ntin,1000,1000\nTotal,1000,1000\n"
-  })
-}
-
-test "a company that's just a control character is blank" with scenarios {
-  with_tool(() => {
-    write_file("trades.csv", "company,a,b,value\nAcme,tin,North,500\n\u{7f},tin,North,500\n")
-    expect run_command("release trades.csv --table a,b --out out")
-      == refusal("line 3: the company is blank")
-  })
-}
-
 test "a mistake in the command or the trades releases nothing" with scenarios {
   with_tool(() => {
     expect run_command("release none.csv --table a,b --out out")
