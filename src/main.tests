@@ -4,7 +4,7 @@ import server/scenarios { CommandResult, read_file, run_command, write_file }
 import ./questions { Answer }
 
 // In 2025 nothing is sensitive. In 2026 all the tin is Acme's.
-const records = """
+pub const records = """
   company,year,product,partner,port,value
   Acme,2025,tea,north,Quay,30
   Bolt,2025,tea,north,Quay,20
@@ -33,7 +33,7 @@ const expected_files: List<(Text, Text)> = [
   ),
 ]
 
-const report_for_2025 = """
+pub const report_for_2025 = """
   released 2025+product+partner.csv: 4 cells, 0 sensitive, 0 more hidden
   released 2025+product+port.csv: 4 cells, 0 sensitive, 0 more hidden
 
@@ -95,11 +95,6 @@ pub fn saved_tables() -> List<Bool> {
   })
 }
 
-fn only_2025(reason: Str) -> CommandResult {
-  withheld = ["partner", "port"].map(name => "withheld 2026+product+{name}.csv: {reason}\n")
-  CommandResult { exit_code: 1, stdout: report_for_2025 + withheld.join("") }
-}
-
 pub fn refusal(message: Str) -> CommandResult {
   CommandResult { exit_code: 2, stderr: "hide-cells: {message}\n" }
 }
@@ -112,59 +107,8 @@ pub fn in_threes(lines: [Str]) -> Text {
   lines.map(line => "Cole,{line}\nDale,{line}\nEton,{line}\n").join("")
 }
 
-test "a total that's hidden in one table is hidden and protected in the other" with scenarios {
-  with_tool(() => {
-    expect run_command(release_all) == CommandResult {
-      stdout: report_for_2025
-        + "released 2026+product+partner.csv: 9 cells, 2 sensitive, 2 more hidden\n"
-        + "released 2026+product+port.csv: 9 cells, 2 sensitive, 2 more hidden\n",
-    }
-
-    expect saved_tables() == [true, true, true, true]
-  })
-}
-
-test "tables are withheld if every solver times out or fails" with scenarios {
-  with_tool(() => {
-    expect run_command("{release_all} -j 1 --solver /bin/stuck --solver /bin/broken") == only_2025(
-      "no answer for product=tin, partner=north: solver 1 timed out; solver 2 ended with code 7"
-    )
-
-    expect saved_tables() == [true, true, false, false]
-  })
-}
-
-test "a solver that hangs doesn't use up a sound spare's time" with scenarios {
-  with_tool(() => {
-    write_file("trades.csv", run_command("invent").stdout)
-    result = run_command(
-      "{release_all} --solver /bin/stuck --solver /bin/sound --timeout 300ms --deadline 6s"
-    )
-    expect result.exit_code == 0 and result.stdout.count("released ") == 6
-  })
-}
-
-test "nor does one that fails slowly, or finds too little" with scenarios {
-  (faulty, is_first) = (each("/bin/failing", "/bin/narrow"), each(true, false))
-  (first, second) = if is_first { (faulty, "/bin/sound") } else { ("/bin/sound", faulty) }
-  with_tool(() => {
-    write_file("trades.csv", run_command("invent").stdout)
-    start = Clock.monotonic()
-    alone = run_command("{release_all} --solver /bin/sound --margin 80")
-
-    // It may take a second to find out that a solver fails.
-    time = (Clock.monotonic() - start) * 3 + if first == "/bin/failing" { 1s } else { 0s }
-    options = "--solver {first} --solver {second} --margin 80 --deadline {time.ms()}ms"
-    expect run_command("{release_all}2 {options}") == alone
-    for line in alone.stdout.lines() {
-      name = line.trim_prefix("released ").cut(':').0
-      expect read_file("out2/{name}") == read_file("out/{name}")
-    }
-  })
-}
-
 // In 2024 nothing is sensitive. In 2025 the tin to North is all Acme's.
-fn write_two_years() {
+pub fn write_two_years() {
   write_file(
     "trades.csv",
     "company,year,product,partner,value\n"
@@ -174,52 +118,17 @@ fn write_two_years() {
   )
 }
 
-const release_years = "release trades.csv --each year --table product,partner --out out"
+pub const release_years = "release trades.csv --each year --table product,partner --out out"
 
-test "a solver that's named twice is tried twice" with scenarios {
+test "a total that's hidden in one table is hidden and protected in the other" with scenarios {
   with_tool(() => {
-    write_two_years()
-    expect run_command("{release_years} --solver /bin/false --solver /bin/false") == CommandResult {
-      exit_code: 1,
-      stdout: "released 2024+product+partner.csv: 4 cells, 0 sensitive, 0 more hidden\n"
-        + "withheld 2025+product+partner.csv: no answer for product=tin, partner=North: "
-        + "solver 1 ended with code 1; solver 2 ended with code 1\n",
+    expect run_command(release_all) == CommandResult {
+      stdout: report_for_2025
+        + "released 2026+product+partner.csv: 9 cells, 2 sensitive, 2 more hidden\n"
+        + "released 2026+product+port.csv: 9 cells, 2 sensitive, 2 more hidden\n",
     }
 
-    expect read_file("out/2024+product+partner.csv")
-      == "product / partner,North,Total\ntin,100,100\nTotal,100,100\n"
-    expect read_file("out/2025+product+partner.csv") is none
-  })
-}
-
-test "a deadline of 0s withholds even a year that needs no solver" with scenarios {
-  with_tool(() => {
-    write_two_years()
-    names = [2024, 2025].map(year => "{year}+product+partner.csv")
-    lines = names.map(name => "withheld {name}: the deadline came before its checks had passed\n")
-    expect run_command("{release_years} --deadline 0s")
-      == CommandResult { exit_code: 1, stdout: lines.join("") }
-    expect names.all(name => read_file("out/{name}") is none)
-  })
-}
-
-test "the tables that passed are released at the deadline" with scenarios {
-  with_tool(() => {
-    start = Clock.monotonic()
-    expect run_command("{release_all} --solver /bin/stuck --deadline 20s")
-      == only_2025("the deadline came before its checks had passed")
-    expect 20s <= Clock.monotonic() - start < 21s
-    expect saved_tables() == [true, true, false, false]
-  })
-}
-
-test "a year that needs no solver is released behind four that are stuck" with scenarios {
-  with_tool(() => {
-    stuck_years = [2021, 2022, 2023, 2024].map(year => "\nAcme,{year},tin,north,Quay,100")
-    write_file("trades.csv", records + stuck_years.join(""))
-    result = run_command("{release_all} --solver /bin/stuck --deadline 2s")
-    expect result.exit_code == 1 and result.stdout.contains(report_for_2025)
-    expect saved_tables() == [true, true, false, false]
+    expect saved_tables() == [true, true, true, true]
   })
 }
 
@@ -357,44 +266,5 @@ test "whatever fails, each table is right or missing, and the report is true" wi
       if result.exit_code == 0 or result.stdout.contains("released {name}") { expect is_saved }
       if result.stdout.contains("withheld {name}") { expect not is_saved }
     }
-  })
-}
-
-const question =
-  `{"unknowns":2,"equations":[{"plus":[0,1],"minus":[],"equals":7}],"target":0,"ceiling":99}`
-
-test "solve answers a question" with scenarios {
-  with_tool(() => {
-    expect run_command("solve", input: question)
-      == CommandResult { stdout: `{"lowest":[0,7],"highest":[7,0]}` + "\n" }
-  })
-}
-
-test "solve stops at the ceiling if nothing else limits the target" with scenarios {
-  with_tool(() => {
-    equation = `{"plus":[0],"minus":[1],"equals":-7}`
-    input = `{"unknowns":2,"equations":[` + equation + `],"target":1,"ceiling":1000}`
-    expect run_command("solve", input: input)
-      == CommandResult { stdout: `{"lowest":[0,7],"highest":[993,1000]}` + "\n" }
-  })
-}
-
-test "solve answers in whole numbers a question that isn't a network" with scenarios {
-  with_tool(() => {
-    input = `{"unknowns":4,"equations":[{"plus":[0,1],"minus":[],"equals":3},`
-      + `{"plus":[1,2],"minus":[],"equals":3},{"plus":[0,2,3],"minus":[],"equals":3}],`
-      + `"target":3,"ceiling":1000}`
-    expect run_command("solve", input: input)
-      == CommandResult { stdout: `{"lowest":[1,2,1,1],"highest":[0,3,0,3]}` + "\n" }
-  })
-}
-
-test "solve refuses a question that's damaged or has no answer" with scenarios {
-  with_tool(() => {
-    expect run_command("solve", input: question.replace(":7", ":-7"))
-      == refusal("the equations have no solution")
-    expect run_command("solve", input: question.replace("[0,1]", "[0,2]"))
-      == refusal("names an unknown that doesn't exist")
-    expect run_command("solve", input: question[..20]).exit_code == 2
   })
 }
