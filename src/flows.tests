@@ -23,7 +23,7 @@ data SmallEquation { plus: Terms, minus: Terms, is_repeated: Bool }
 type SmallEquations = List<SmallEquation> where it.size <= 4
 
 // The equations hold at `truth`, unless `error` spoils them.
-test "any answer that it gives is right" (
+test "any answer that the solver for networks gives to drawn equations is right" (
   shapes: SmallEquations,
   truth: [Unknown; 5],
   error: Bool,
@@ -45,7 +45,7 @@ test "any answer that it gives is right" (
 }
 
 // Each bit of `published` leaves some of the cells in print.
-test "it's right about any tables, and answers every first question about a chain" (
+test "the solver for networks is right about any tables, and answers a chain's first questions" (
   small_trades: SmallTrades,
   layout: Layout,
   published: u16?,
@@ -67,7 +67,7 @@ test "it's right about any tables, and answers every first question about a chai
   }
 }
 
-test "it leaves numbers that could overflow to the simplex method" {
+test "the solver for networks leaves numbers that could overflow to the simplex method" {
   equations = [0, 1].map(at => Equation { plus: [at], minus: [], equals: Int.max_value() })
   expect solve(Question { unknowns: 3, equations, target: 2, ceiling: 9 }) is none
 }

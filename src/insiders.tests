@@ -44,7 +44,7 @@ test "a company knows that a cell is at least 1 more than its share" {
   expect too_narrow(inquiry_into(["A1000 B200+C75+D75 2700", "1500 1500 2700"])) == "B0"
 }
 
-test "the margin is that of the whole figure, and not of the other company's part" {
+test "a company's margin is that of the whole figure, and not of the other company's part" {
   expect too_narrow(inquiry_into(["A600+B400 151 2700", "1500 1500 2700"])) == ""
   expect too_narrow(inquiry_into(["A600+B400 150 2700", "1500 1500 2700"])) == "A0 B0"
 }
@@ -82,7 +82,7 @@ test "figures that do for other readers settle a cell for each company that can'
     == [Check { company: "B", at: 0 }]
 }
 
-test "a proposal that's missing, too narrow or wrong settles nothing" {
+test "proposed figures that are missing, too narrow or wrong settle no company's check" {
   cleared = inquiry_into(["A1000 1500 2700", "1500 1500 2700"]).audit.cleared()
     else panic("every cell has passed")
   truth: List<Int> = [999, 1499, 1499, 1499]

@@ -46,12 +46,12 @@ fn drawn(audit: Audit, table: Size = 0) -> List<Text> {
   })
 }
 
-test "it hides the smallest rectangle that has enough room" {
+test "the smallest rectangle that has enough room is hidden" {
   expect drawn(protected(samples.group_of(["100* 80 20", "20 80 4", "30 80 30"])))
     == ["x 80 x 200", "20 80 4 104", "x 80 x 140", "150 240 54 444"]
 }
 
-test "it uses cells that are hidden anyway" {
+test "a rectangle is chosen for corners that are hidden anyway" {
   expect drawn(protected(samples.group_of(["100* 20 80", "20 20 20", "80 20 100*"])))
     == ["x 20 x 200", "20 20 20 60", "x 20 x 200", "200 60 200 460"]
 }
@@ -61,7 +61,7 @@ test "two small rectangles can add up to the margin" {
     == ["x x x 12 12 148", "x x x 60 60 300", "160 72 72 72 72 448"]
 }
 
-test "it hides totals where the inner cells are empty" {
+test "totals are hidden where the inner cells are empty" {
   expect drawn(protected(samples.group_of(["100* 0", "0 60"]))) == ["x 0 x", "0 60 60", "x 60 x"]
 }
 
@@ -97,7 +97,7 @@ test "a hidden total gets a rectangle in each table that shows it" {
 
 // Acme's one cell in the first table is spread thinly over the second, and more thinly still over
 // the third, so that the patterns around it add up to less than its margin.
-test "it looks further when the patterns around a cell are used up" {
+test "patterns further off are hidden when those around a cell are used up" {
   var records = "company,a,b,c,d,value\n"
   for c in 0..30 {
     for d in 0..40 {
@@ -125,7 +125,7 @@ test "a total in a chain passes at its real floor" {
   expect audit.pending().is_empty()
 }
 
-test "with no solver's help, it only stops once a cell is safe" (
+test "with no solver's help, patterns are proposed until a cell is safe" (
   small_trades: SmallTrades,
   layout: Layout,
 ) {
@@ -135,7 +135,7 @@ test "with no solver's help, it only stops once a cell is safe" (
 
 // No other group hears from its solvers during a search, and the deadline isn't noticed. So its
 // work has to grow with the number of cells, and not with the ways to combine the tables.
-test "a search is quick, for every kind of cell in large tables" {
+test "the search for a pattern is quick, for every kind of cell in large tables" {
   plan = Plan.new(each(Layout.all).tables.words().map(word => copy word), [])
   var all_trades = List<Trade>()
   for a in 0..100 {

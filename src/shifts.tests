@@ -1,14 +1,14 @@
 import ./samples { Layout, SmallTrades }
 import ./simplex
 
-test "it moves just the margin, around the nearest rectangle" {
+test "a shift moves just the margin, around the nearest rectangle" {
   var audit = Audit.new(samples.group_of(["100* 60 60", "60 60 60"]))
   for at in [1, 2, 4, 5, 6] { audit.hide(at) }
   expect Shifter.new(audit.group).answer(audit, 0)
     == Answer { lowest: [84, 74, 59, 74, 44, 59], highest: [114, 44, 59, 44, 74, 59] }
 }
 
-test "several paths can add up to the margin" {
+test "a shift can take several paths to add up to the margin" {
   (width, is_enough) = each((8, false), (9, true))
   var audit = Audit.new(samples.group_of(["100* 8 {width}", "60 60 60"]))
   for at in [1, 2, 4, 5, 6] { audit.hide(at) }
@@ -16,7 +16,7 @@ test "several paths can add up to the margin" {
 }
 
 // Each bit of `published` leaves some of the cells in print.
-test "its answers pass, and in one chain it has one whenever the solver's passes" (
+test "a shifter's answers pass, and in one chain it has one whenever the solver's passes" (
   small_trades: SmallTrades,
   layout: Layout,
   published: u16,

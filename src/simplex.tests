@@ -17,7 +17,7 @@ test "a target that nothing limits reaches the ceiling" {
   expect range_of(Question { unknowns: 2, equations, target: 1, ceiling: 1000 }) == (7, 1000)
 }
 
-test "only whole numbers count" {
+test "the simplex method only counts solutions in whole numbers" {
   // Halves would let the last unknown be 0, with 1.5 for each of the others.
   equations = [sum_is([0, 1], 3), sum_is([1, 2], 3), sum_is([0, 2, 3], 3)]
   expect range_of(Question { unknowns: 4, equations, target: 3, ceiling: 1000 }) == (1, 3)
@@ -34,7 +34,7 @@ fn holds(equation: Equation, point: [Int]) -> Bool {
 
 // The equations hold at `truth`, unless `error` spoils them. A fifth unknown takes up the slack in
 // one more equation, which keeps the search finite.
-test "matches a search of every point" (
+test "the simplex method matches a search of every point" (
   shapes: SmallEquations,
   truth: [Unknown; 4],
   error: Bool,
@@ -67,7 +67,7 @@ test "matches a search of every point" (
   }
 }
 
-test "it changes to Bland's rule when it might be cycling" {
+test "the simplex method changes to Bland's rule when it might be cycling" {
   rows = [-1, -9, 4].map(constant => Row { ..Row.zeros(3), constant })
   tableau = Tableau { rows, basics: [1, 2, 0], costs: Row.zeros(3) }
   expect tableau.negative_row(might_be_cycling: false) == 1

@@ -22,7 +22,7 @@ test "an answer doesn't count if the solver then fails" {
     == :failed("ended with code 3")
 }
 
-test "anything but a whole answer is a failure" {
+test "a solver has failed if it prints anything but one whole answer" {
   output = each("", "pass", answer[..20], `{"lowest":[0.5],"highest":[9]}`, answer + answer)
   expect reply_to(Script { steps: [:read_to_end, :stdout(output)] }) is :failed(_)
 }

@@ -87,7 +87,7 @@ test "a space or a control character counts for nothing, wherever it is" {
   }
 }
 
-test "nor does one make a name of nothing, or another label of Total" {
+test "a space or a control character makes no name of nothing, and no other label of Total" {
   for filler in fillers() {
     expect refusal("company,product,value\n\"{filler}\",tea,1\n").ends_with("company is blank")
     expect refusal("company,product,value\na,\"{filler}\",1\n").ends_with("a label is blank")
@@ -147,7 +147,7 @@ test "the values may add up to the limit, but not beyond it" {
   expect refusal("{at_limit}c,tea,1\n") == "line 4: the values add up to more than 10^15"
 }
 
-test "missing parts are refused" {
+test "a missing column, field, company or label is refused, and so is a file with no trades" {
   expect refusal("company,value\na,1\n") == "there's no column called product"
   expect refusal("company,product,value\n") == "there are no trades"
   expect refusal("company,product,value\n ,tea,1\n") == "line 2: the company is blank"

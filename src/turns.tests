@@ -15,7 +15,7 @@ fn shares(steps: [Duration]) -> List<Duration> {
   times
 }
 
-test "the nth by rank gets an nth as much as the first, however long their steps are" {
+test "the nth group by rank gets an nth of the first's time, however long their steps are" {
   lengths = List.filled_by(3, _ => each(2ms, 30ms))
   times = shares(List.filled_by(each(2, 12), rank => lengths[rank % 3]))
   for rank, time in times {
@@ -38,7 +38,8 @@ test "a long computation notices the deadline" with Turns = Rota.new() {
 }
 
 // Some stop for a solver between their steps, and one meets its deadline.
-test "nobody is left waiting, in whatever order the groups come and go" with Turns = Rota.new() {
+test "no group is left waiting for a turn, in whatever order they come and go"
+    with Turns = Rota.new() {
   counts = simulate(only: [], () => tasks.map_index(4, rank => {
     tasks.limit_waits(if rank == 1 { 2.5s } else { 1h }, () => {
       var count = 0

@@ -29,7 +29,7 @@ test "cells are hidden from a rival just when its own trades would give a figure
   })
 }
 
-test "a rival's range only just reaches the margin in one year, and not in the next" {
+test "more is hidden if a rival's range misses the margin by 1, and not if it just reaches it" {
   years = [(2024, 76), (2025, 75)].map(((year, dale)) => {
     "Acme,1000,tin,North,{year}\nBolt,200,tin,South,{year}\n"
       + "Cole,75,tin,South,{year}\nDale,{dale},tin,South,{year}\n"

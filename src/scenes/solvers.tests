@@ -1,5 +1,4 @@
-// Solvers that are faulty, and the deadline. main.tests says what each of the programs in /bin
-// does.
+// Faulty solvers, and the deadline. main.tests has the programs in /bin.
 import server/scenarios { CommandResult, read_file, run_command, write_file }
 import /src/main {
   records, release_all, release_years, report_for_2025, saved_tables, with_tool, write_two_years,
