@@ -1,5 +1,4 @@
 import ./samples
-import ./simplex
 
 // The cells are numbered row by row with the totals, so the four inner ones are 0, 1, 3 and 4.
 fn with_inner_cells_hidden(rows: [Str]) -> Audit {
@@ -13,9 +12,7 @@ fn passes(take audit: Audit, answer: Answer) -> Bool {
   audit.has_passed[0]
 }
 
-fn passes_with_solver(audit: Audit) -> Bool {
-  passes(audit, simplex.solve(audit.question(0)) else panic("the true figures are a solution"))
-}
+fn passes_with_solver(audit: Audit) -> Bool { passes(audit, samples.solved(audit.question(0))) }
 
 test "a cell that's hidden alone is given away by its row" {
   audit = Audit.new(samples.group_of(["100* 60", "60 60"]))

@@ -39,7 +39,7 @@ data FakeSolvers { manners: List<Manner> }
 
 FakeSolvers is Solvers {
   fn ask(self, solver: Size, question: Question) -> Solvers.ask {
-    var answer = simplex.solve(question) else panic("the true figures are a solution")
+    var answer = samples.solved(question)
     var time = 1s
     match @manners[solver] {
       :takes(duration) => time = duration
@@ -77,10 +77,13 @@ fn one() -> Group { samples.group_of(["100* 60", "60 60"]) }
 fn three() -> Group { samples.group_of(["100* 60 60", "60 100* 60", "60 60 100*"]) }
 fn harmless() -> Group { samples.group_of(["60 60"]) }
 
+fn marks(is_hidden: [Bool]) -> Text {
+  is_hidden.map(hidden => if hidden { "x" } else { "." }).join("")
+}
+
 fn summary(outcome: Outcome) -> Text {
   match outcome {
-    :passed(approved) =>
-      approved.cleared.audit.is_hidden.map(hidden => if hidden { "x" } else { "." }).join("")
+    :passed(approved) => marks(approved.cleared.audit.is_hidden)
     :withheld(reason) => reason.message()
   }
 }
@@ -196,7 +199,7 @@ test "one sound solver is enough, and gives the same tables as it would alone" {
 
 // Returns the tables of three years. The odd giant trade takes several rectangles to protect.
 fn drawn_years(seed: Int, layout: Layout, insiders: Bool) -> List<Group> {
-  plan = Plan.new(layout.tables.words().map(word => copy word), ["year"])
+  plan = samples.plan_for(layout.tables, ["year"])
   var rng = random.new(seed)
   (count, most) = if seed % 3 == 0 { (90, 3) } else { (450, 99) }
   all_trades = List.filled_by(count, _ => Trade {
@@ -414,8 +417,7 @@ fn range_for(group: Group, shares: [Int], is_hidden: [Bool], target: Size) -> (I
     equals: least[sum.total] - sum.parts.sum(part => least[part]),
   })
 
-  answer = simplex.solve(Question { unknowns: shares.size, equations, target, ceiling: 1 << 40 })
-    else panic("the true figures are a solution")
+  answer = samples.solved(Question { unknowns: shares.size, equations, target, ceiling: 1 << 40 })
   (least[target] + answer.lowest[target], least[target] + answer.highest[target])
 }
 
@@ -443,7 +445,7 @@ fn is_too_narrow(
 // It only uses the program to choose a pattern for a range that it has found too narrow.
 test "against insiders, cells are hidden just while a plain model finds a range too narrow" {
   set_time_limit(120s)
-  plan = Plan.new(each(Layout.all).tables.words().map(word => copy word), [])
+  plan = samples.plan_for(each(Layout.all).tables)
   var rng = random.new(each(0..12))
   companies: List<Text> = ["A", "B", "C", "D", "E"]
   most = if rng.below(3) == 0 { 3 } else { 99 }
@@ -475,8 +477,7 @@ test "against insiders, cells are hidden just while a plain model finds a range 
     }
   }
 
-  expect run([group], [:takes(1s)])
-    == [is_hidden.map(hidden => if hidden { "x" } else { "." }).join("")]
+  expect run([group], [:takes(1s)]) == [marks(is_hidden)]
 }
 
 // They all have the same number of sensitive cells, so it's ranked last.
@@ -494,17 +495,12 @@ test "a group that needs no solver passes, however many are stuck on a company's
 test "a spare takes over from a solver that never finds a company's range" {
   lines: List<Str> = ["2 0 0 0", "1 1 1 0", "1 1 0 0"]
   all_trades = lines.flat_map(line => {
-    ["A", "B"].map(company => Trade {
-      company,
-      value: 9,
-      labels: line.words().map(word => copy word),
-    })
+    ["A", "B"].map(company => Trade { company, value: 9, labels: samples.words_in(line) })
   })
 
   policy = Policy { ..samples.against_insiders, margin: 100 }
   groups = tables.make_groups(all_trades, Plan.new(["a,b", "a,c", "a,d"], []), policy)
   expect run(groups, [:lazy])
     == ["the solver found too narrow a range for d=0, and hiding more won't help"]
-  expect run(groups, [:lazy, :takes(1s)])
-    == [groups[0].cells.map(cell => if cell.value > 0 { "x" } else { "." }).join("")]
+  expect run(groups, [:lazy, :takes(1s)]) == [marks(groups[0].cells.map(cell => cell.value > 0))]
 }

@@ -1,8 +1,6 @@
 import random
-import ./plans { Plan }
 import ./questions { Equation, Question }
 import ./samples { Layout, SmallTrades }
-import ./simplex
 import ./trades { Trade }
 
 fn drawn(group: Group) -> List<Text> {
@@ -30,7 +28,7 @@ fn lowest_conceivable(group: Group, target: Size) -> Int {
   }
 
   question = Question { unknowns: group.cells.size, equations, target, ceiling: 1 << 40 }
-  answer = simplex.solve(question) else panic("the true figures are a solution")
+  answer = samples.solved(question)
   answer.lowest[target] + least[target]
 }
 
@@ -57,7 +55,7 @@ test "floors are real in sparse tables, in any chain and in any four tables" {
     "a,b e,b b,c c,d c,f",
   )
 
-  plan = Plan.new(layout.words().map(word => copy word), [])
+  plan = samples.plan_for(layout)
   var rng = random.new(each(0..50))
   var all_trades = List<Trade>()
   for _ in 0..6 {

@@ -1,5 +1,5 @@
 import ./audits { Audit }
-import ./samples { Layout, SmallTrades }
+import ./samples { Layout, SmallSystem, SmallTrades, Unknown }
 import ./simplex
 
 // The simplex method shares no code with this one, and has been tested against a full search.
@@ -17,46 +17,25 @@ fn expect_right(question: Question, answer: Answer) {
   }
 }
 
-type Unknown = Size where it < 5
-type Terms = List<Unknown> where it.size <= 3
-data SmallEquation { plus: Terms, minus: Terms, is_repeated: Bool }
-type SmallEquations = List<SmallEquation> where it.size <= 4
-
-// The equations hold at `truth`, unless `error` spoils them.
 test "any answer that the solver for networks gives to drawn equations is right" (
-  shapes: SmallEquations,
-  truth: [Unknown; 5],
-  error: Bool,
-  target: Unknown,
+  system: SmallSystem<5, 3>,
+  is_repeated: [Bool; 4],
+  target: Unknown<5>,
   ceiling: u8,
 ) {
-  equations = shapes.flat_map(shape => {
-    equation = Equation {
-      plus: shape.plus.map(at => Size(at)),
-      minus: shape.minus.map(at => Size(at)),
-      equals: shape.plus.sum(at => truth[at]) - shape.minus.sum(at => truth[at]) + Int(error),
-    }
-
-    List.filled(1 + Int(shape.is_repeated), equation)
-  })
-
+  var equations = List<Equation>()
+  for at, equation in system.equations() { equations.grow_by(1 + Int(is_repeated[at]), equation) }
   question = Question { unknowns: 5, equations, target, ceiling }
   if solve(question) is some(answer) { expect_right(question, answer) }
 }
 
-// Each bit of `published` leaves some of the cells in print.
 test "the solver for networks is right about any tables, and answers a chain's first questions" (
   small_trades: SmallTrades,
   layout: Layout,
   published: u16?,
 ) {
   var audit = Audit.new(samples.small_group(small_trades, layout))
-  for at, cell in copy audit.group.cells {
-    if cell.value > 0 and published is some(bits) and ((bits >> (at % 16)) & 1) == 0 {
-      audit.hide(at)
-    }
-  }
-
+  if published is some(bits) { samples.hide_by_bits(edit audit, bits) }
   for at in audit.pending() {
     question = audit.question(at)
     if solve(question) is some(answer) {

@@ -1,12 +1,9 @@
 import ./questions { Equation }
 import ./samples
 import ./shifts { Shifter }
-import ./simplex
 import ./cells
 
-fn solved(audit: Audit, at: Size) -> Answer {
-  simplex.solve(audit.question(at)) else panic("the true figures are a solution")
-}
+fn solved(audit: Audit, at: Size) -> Answer { samples.solved(audit.question(at)) }
 
 // The cells are numbered row by row with the totals. These are the first two of two rows of three.
 const square: List<Size> = [0, 1, 4, 5]

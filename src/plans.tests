@@ -137,7 +137,7 @@ test "just the trades that can be divided into two lots are refused" (
     }
   }
 
-  tables = layout.tables.words().map(word => copy word)
+  tables = samples.words_in(layout.tables)
   names = Set.of(tables.flat_map(table => table.split(',').map(name => copy name))).keys()
   var expected = List<Text>()
   for at, first in names {

@@ -1,11 +1,10 @@
 import tasks
 import ./plans { Plan }
 import ./samples { Layout, SmallTrade, SmallTrades }
-import ./simplex
 import ./trades { Trade }
 
 fn passes(edit audit: Audit, at: Size) -> Bool {
-  answer = simplex.solve(audit.question(at)) else panic("the true figures are a solution")
+  answer = samples.solved(audit.question(at))
   if audit.judge(at, answer) is some(pass) { audit.record(pass) }
   audit.has_passed[at]
 }
@@ -136,7 +135,7 @@ test "with no solver's help, patterns are proposed until a cell is safe" (
 // No other group hears from its solvers during a search, and the deadline isn't noticed. So its
 // work has to grow with the number of cells, and not with the ways to combine the tables.
 test "the search for a pattern is quick, for every kind of cell in large tables" {
-  plan = Plan.new(each(Layout.all).tables.words().map(word => copy word), [])
+  plan = samples.plan_for(each(Layout.all).tables)
   var all_trades = List<Trade>()
   for a in 0..100 {
     for b in 0..100 {

@@ -1,6 +1,9 @@
-// Trades and tables that several modules' tests use.
+// Trades, tables and questions that several modules' tests use.
+import ./audits { Audit }
 import ./cells { Policy }
 import ./plans { Plan }
+import ./questions { Answer, Equation, Question }
+import ./simplex
 import ./tables { Group }
 import ./trades { Trade }
 
@@ -20,12 +23,17 @@ pub table Layout | tables: Str {
   apart          | "a,b c,d"
 }
 
+pub fn words_in(text: Str) -> List<Text> { text.words().map(word => copy word) }
+
+// `layout` has the tables with spaces between them, as in "a,b b,c".
+pub fn plan_for(layout: Str, splits: [Text] = []) -> Plan { Plan.new(words_in(layout), splits) }
+
 pub fn SmallTrade.label(self, column: Str) -> Text {
   "{column}{match column { "a" => @a; "b" => @b; "c" => @c; else => @d }}"
 }
 
 pub fn small_group(small_trades: SmallTrades, layout: Layout, rules: Policy = policy) -> Group {
-  plan = Plan.new(layout.tables.words().map(word => copy word), [])
+  plan = plan_for(layout.tables)
   all_trades = small_trades.map(trade => Trade {
     company: "{trade.company}",
     value: trade.value,
@@ -74,4 +82,37 @@ pub fn rivals_in(rows: [Str], margin: cells.Percent = 15) -> Group {
   }
 
   tables.make_groups(all_trades, Plan.new(["a,b"], []), Policy { ..against_insiders, margin })[0]
+}
+
+// Hides the cells that have trade, but each bit of `published` leaves some of them in print.
+pub fn hide_by_bits(edit audit: Audit, published: u16) {
+  for at, cell in copy audit.group.cells {
+    if cell.value > 0 and ((published >> (at % 16)) & 1) == 0 { audit.hide(at) }
+  }
+}
+
+// Answers a question about real tables by the simplex method.
+pub fn solved(question: Question) -> Answer {
+  simplex.solve(question) else panic("the true figures are a solution")
+}
+
+pub type Unknown<count> = Size where it < count
+type Terms<count, most> = List<Unknown<count>> where it.size <= most
+data Shape<count, most> { plus: Terms<count, most>, minus: Terms<count, most> }
+type Shapes<count, most> = List<Shape<count, most>> where it.size <= 4
+
+// Up to four equations in `count` unknowns, with at most `most` added and as many taken away. They
+// hold at `truth`, unless `error` spoils them.
+pub data SmallSystem<count, most> {
+  shapes: Shapes<count, most>,
+  truth: [Unknown<count>; count],
+  error: Bool,
+}
+
+pub fn SmallSystem.equations(self) -> List<Equation> {
+  @shapes.map(shape => Equation {
+    plus: shape.plus.map(at => Size(at)),
+    minus: shape.minus.map(at => Size(at)),
+    equals: shape.plus.sum(at => @truth[at]) - shape.minus.sum(at => @truth[at]) + Int(@error),
+  })
 }

@@ -1,5 +1,4 @@
 import ./samples { Layout, SmallTrades }
-import ./simplex
 
 test "a shift moves just the margin, around the nearest rectangle" {
   var audit = Audit.new(samples.group_of(["100* 60 60", "60 60 60"]))
@@ -15,23 +14,19 @@ test "a shift can take several paths to add up to the margin" {
   expect (Shifter.new(audit.group).answer(audit, 0) is not none) == is_enough
 }
 
-// Each bit of `published` leaves some of the cells in print.
 test "a shifter's answers pass, and in one chain it has one whenever the solver's passes" (
   small_trades: SmallTrades,
   layout: Layout,
   published: u16,
 ) {
   var audit = Audit.new(samples.small_group(small_trades, layout))
-  for at, cell in copy audit.group.cells {
-    if cell.value > 0 and ((published >> (at % 16)) & 1) == 0 { audit.hide(at) }
-  }
-
+  samples.hide_by_bits(edit audit, published)
   shifter = Shifter.new(audit.group)
   for at in audit.pending() {
     if shifter.answer(audit, at) is some(answer) {
       expect audit.judge(at, answer) is not none
     } else if layout is :single | :pair | :chain {
-      solved = simplex.solve(audit.question(at)) else panic("the true figures are a solution")
+      solved = samples.solved(audit.question(at))
       expect audit.judge(at, solved) is none
     }
   }

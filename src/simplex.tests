@@ -1,3 +1,5 @@
+import ./samples { SmallSystem, Unknown }
+
 fn sum_is(plus: [Size], equals: Int) -> Equation { Equation { plus, minus: [], equals } }
 
 fn range_of(question: Question) -> (Int, Int)? {
@@ -23,29 +25,16 @@ test "the simplex method only counts solutions in whole numbers" {
   expect range_of(Question { unknowns: 4, equations, target: 3, ceiling: 1000 }) == (1, 3)
 }
 
-type Unknown = Size where it < 4
-type Terms = List<Unknown> where it.size <= 4
-data SmallEquation { plus: Terms, minus: Terms }
-type SmallEquations = List<SmallEquation> where it.size <= 4
-
 fn holds(equation: Equation, point: [Int]) -> Bool {
   equation.plus.sum(at => point[at]) - equation.minus.sum(at => point[at]) == equation.equals
 }
 
-// The equations hold at `truth`, unless `error` spoils them. A fifth unknown takes up the slack in
-// one more equation, which keeps the search finite.
+// A fifth unknown takes up the slack in one more equation, which keeps the search finite.
 test "the simplex method matches a search of every point" (
-  shapes: SmallEquations,
-  truth: [Unknown; 4],
-  error: Bool,
-  target: Unknown,
+  system: SmallSystem<4, 4>,
+  target: Unknown<4>,
 ) {
-  var equations = shapes.map(shape => Equation {
-    plus: shape.plus.map(at => Size(at)),
-    minus: shape.minus.map(at => Size(at)),
-    equals: shape.plus.sum(at => truth[at]) - shape.minus.sum(at => truth[at]) + Int(error),
-  })
-
+  var equations = system.equations()
   equations.push(sum_is([0, 1, 2, 3, 4], 8))
 
   var solutions = List<List<Int>>()
