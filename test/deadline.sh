@@ -2,6 +2,7 @@
 # Tests that a long search for cells to hide holds up neither the deadline nor another year. The
 # simulated clock can't show that, since it stands still while the program computes.
 set -eu
+. "$(dirname "$0")/common.sh"
 
 # 2025 has two tables of 200 by 100 that only share their grand total, which Giant dominates. Its
 # margin takes thousands of rounds to reach. 2026 is tiny, and takes two.
@@ -16,8 +17,7 @@ awk 'BEGIN {
   }
 }' > trades.csv
 
-printf '#!/bin/sh\nsleep 1\nexec "%s" solve\n' "$PROGRAM" > slow
-chmod +x slow
+make_solver slow 'sleep 1; exec "$PROGRAM" solve'
 timeout 30 "$PROGRAM" release trades.csv --each year --table a,b --table c,d --out out \
   --margin 80 --solver ./slow --jobs 16 --deadline 10s > report || echo "exit code $?" >> report
 

@@ -1,6 +1,7 @@
 #!/bin/sh
 # Tests the output and exit codes of the built program, $PROGRAM. It runs in an empty folder.
 set -eu
+. "$(dirname "$0")/common.sh"
 
 # Runs a command, saves what it prints in the files out and err, and checks its exit code.
 expect_exit() {
@@ -37,15 +38,13 @@ expect_exit 2 release --out one
 expect_text err "isn't empty"
 
 # Spare solvers take over from one that's missing, one that lies and one that fails.
-printf '#!/bin/sh\necho %s\n' "'"'{"lowest":[0],"highest":[999999]}'"'" > liar
-printf '#!/bin/sh\nexec "%s" solve\n' "$PROGRAM" > honest
-chmod +x liar honest
+make_solver liar "echo '"'{"lowest":[0],"highest":[999999]}'"'"
+make_solver honest 'exec "$PROGRAM" solve'
 expect_exit 0 release --out spare --solver ./missing --solver ./liar --solver false --solver ./honest
 diff -r one spare
 
 # This solver ignores SIGTERM, and leaves the waiting to a child of its own.
-printf '#!/bin/sh\ntrap "" TERM\nsleep 100 &\necho $! >> children\nwait\n' > stuck
-chmod +x stuck
+make_solver stuck 'trap "" TERM; sleep 100 & echo $! >> children; wait'
 expect_exit 1 release --out timeout --solver ./stuck --timeout 500ms
 expect_text out 'solver 1 timed out'
 expect_exit 1 release --out deadline --solver ./stuck --deadline 1s
@@ -56,13 +55,7 @@ expect_text out 'the deadline came'
 expect_exit 0 release --out overtaken --solver ./stuck --solver ./honest --timeout 2s --deadline 20s
 diff -r one overtaken
 
-[ -s children ]
-for child in $(cat children); do
-  if kill -0 "$child" 2> /dev/null; then
-    echo "a solver's child was left running"
-    exit 1
-  fi
-done
+expect_stopped children
 
 expect_exit 0 "$PROGRAM" --help
 expect_text out usage

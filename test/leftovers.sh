@@ -1,6 +1,7 @@
 #!/bin/sh
 # Tests solvers that leave helper processes behind, which a fake solver can't do.
 set -eu
+. "$(dirname "$0")/common.sh"
 
 cat > trades.csv << END
 company,product,partner,value
@@ -15,12 +16,6 @@ END
 
 release() { timeout 20 "$PROGRAM" release trades.csv --table product,partner "$@"; }
 release --out usual > /dev/null
-
-# Makes a solver of a line of bash.
-solver() {
-  printf '#!/usr/bin/env bash\n%s\n' "$2" > "$1"
-  chmod +x "$1"
-}
 
 # Whether a helper outlives its solver can be a matter of chance, so each gets several runs.
 expect_released() {
@@ -42,10 +37,10 @@ END
 chmod +x pool
 expect_released pool
 
-solver logger 'exec 2> >(tee -a log >&2); exec "$PROGRAM" solve'
+make_solver logger 'exec 2> >(tee -a log >&2); exec "$PROGRAM" solve'
 expect_released logger
 
-solver sleeper 'sleep 8 > /dev/null 2>&1 & exec "$PROGRAM" solve'
+make_solver sleeper 'sleep 8 > /dev/null 2>&1 & exec "$PROGRAM" solve'
 expect_released sleeper
 
 # Only what the solver itself does decides the outcome, whatever its helper holds open or ignores.
@@ -53,7 +48,7 @@ expect_released sleeper
 count=0
 expect_report() {
   count=$((count + 1))
-  solver "solver$count" "$helper & echo \$! >> helpers; $1"
+  make_solver "solver$count" "$helper & echo \$! >> helpers; $1"
   release --solver "./solver$count" --timeout "${3:-30s}" --out "out$count" > report || true
   grep -q "$2" report || { echo "$helper & $1: expected '$2', but got: $(cat report)"; exit 1; }
 }
@@ -74,9 +69,4 @@ do
   expect_report '"$PROGRAM" solve; wait' 'solver 1 timed out$' 500ms
 done
 
-for helper in $(cat helpers); do
-  if kill -0 "$helper" 2> /dev/null; then
-    echo "a solver's helper was left running"
-    exit 1
-  fi
-done
+expect_stopped helpers
