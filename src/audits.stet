@@ -176,8 +176,9 @@ fn question_from(sums: [Sum], published: [Figure?], at: Size) -> Question {
 }
 
 // Two audits whose tables would look the same in print ask the same question, whatever their hidden
-// figures, their margins and the cells that have passed.
-pub proof fn questions_hold_no_hidden_figure(one: Audit, other: Audit, at: Size) {
+// figures, their margins and the cells that have passed. A question can still give a figure away,
+// since it's asked before enough has been hidden.
+pub proof fn questions_hold_what_the_tables_show_so_far(one: Audit, other: Audit, at: Size) {
   require one.group.tables == other.group.tables and one.is_hidden == other.is_hidden
   require every cell, is_hidden in one.is_hidden {
     is_hidden or one.group.cells[cell].value == other.group.cells[cell].value

@@ -234,7 +234,7 @@ pub proof fn questions_hold_what_one_company_knows(one: View, other: View, at: S
     asked == also_asked
   }
 
-  audits.questions_hold_no_hidden_figure(one.audit, other.audit, at)
+  audits.questions_hold_what_the_tables_show_so_far(one.audit, other.audit, at)
 }
 
 pub spec fn View.is_for(self, inquiry: Inquiry) -> Bool {

@@ -47,13 +47,13 @@ data Release {
   insiders: Bool,              // also keep figures from companies that know their own trades
   largest_first: Bool,         // list rows by total, largest first, going only by what's printed
   solvers: List<cli.Setting>,  // a solver to use. Repeat it for spares, which are tried in order
-  jobs: Jobs = 4,              // how many solvers may run at once
+  jobs: JobCount = 4,          // how many solvers may run at once
   timeout: Duration = 30s,     // how long a solver gets for one question
   deadline: Duration = 10m,    // how long after the start to give up on tables that haven't passed
 }
 
 type TableNames = List<Text> where it.size > 0
-type Jobs = u32 where it >= 1
+type JobCount = u32 where it >= 1
 
 Command is cli.Cli
 

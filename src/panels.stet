@@ -11,7 +11,7 @@
 // A group is withheld once no solver is left to try.
 import tasks
 import ./audits { Audit }
-import ./jobs { Place }
+import ./jobs { Priority }
 import ./questions { Answer, Question }
 import ./reasons { Reason }
 import ./shifts { Shifter }
@@ -96,7 +96,7 @@ pub fn Panel.check<Pass: Owned>(
 ) -> Verdict<Pass> {
   proved require audit.group.link is none
 
-  Answered { solver, answer } = @get_answer(audit, Place { rank: @rank, at, company })
+  Answered { solver, answer } = @get_answer(audit, Priority { rank: @rank, at, company })
   if judge(answer) is some(pass) { return :passed(pass) }
 
   // Believing a wrong answer could hide most of the group, a round at a time, and all for nothing.
@@ -121,9 +121,9 @@ pub fn Panel.own_answer(self, audit: Audit, at: Size) -> Answer? {
 }
 
 // Tries each solver that isn't set aside, until one gives an answer that fits the tables.
-fn Panel.get_answer(self, audit: Audit, place: Place) -> Answered {
+fn Panel.get_answer(self, audit: Audit, priority: Priority) -> Answered {
   proved require audit.group.link is none
-  claim before Solvers.ask(_, question) { question == audit.question(place.at) }
+  claim before Solvers.ask(_, question) { question == audit.question(priority.at) }
 
   // An answer only counts if it came from a call that its timeout didn't interrupt.
   claim if succeeds {
@@ -137,8 +137,8 @@ fn Panel.get_answer(self, audit: Audit, place: Place) -> Answered {
   while @set_aside.size + failures.size < @limits.solver_count {
     // Only once there's a job is the solver chosen, since another may have failed meanwhile.
     // That's also when its timeout starts, so waiting in line doesn't use it up.
-    (solver, reply) = jobs.with_job(place, () => {
-      ask_next(@set_aside + failures.keys(), audit.question(place.at), @limits.timeout)
+    (solver, reply) = jobs.with_job(priority, () => {
+      ask_next(@set_aside + failures.keys(), audit.question(priority.at), @limits.timeout)
     }) else fail Reason.out_of_time
 
     // A call that's stopped because its group has given up says nothing about the solver.
@@ -155,7 +155,7 @@ fn Panel.get_answer(self, audit: Audit, place: Place) -> Answered {
   }
 
   lines = failures.keys().sorted().map(solver => "solver {solver + 1} {failures[solver]}")
-  fail Reason.unanswered(audit.group.cells[place.at].name, lines)
+  fail Reason.unanswered(audit.group.cells[priority.at].name, lines)
 }
 
 // Asks the first solver in the lineup that isn't among `others`, and says which that was.

@@ -27,7 +27,7 @@ pub fn Plan.new(tables: [Text], splits: [Text]) -> Plan {
   for name in splits { _ = plan.add_column(name) }
   plan.split_count = plan.columns.size
 
-  var linked = graph.UnionFind.new()
+  var joined = graph.UnionFind.new()
   for table in tables {
     (rows, some(columns)) = table.cut(',')
       else fail error.other("--table {table} should be two columns, as in product,partner")
@@ -37,7 +37,7 @@ pub fn Plan.new(tables: [Text], splits: [Text]) -> Plan {
     }
 
     if rows_at == columns_at { fail error.other("--table {table} uses a column twice") }
-    if not linked.union(rows_at, columns_at) {
+    if not joined.union(rows_at, columns_at) {
       fail error.other(
         "--table {table} joins columns that other tables already link, which can't be checked"
       )

@@ -31,7 +31,7 @@ type Pattern {
 
 // The best rectangle through some shared places, by those and whether the first is opposed. Many
 // patterns share the same ones, so without this a search could try every pair of two tables' cells.
-type Links = Map<(List<Place>, Bool), Pattern?>
+type BestRectangles = Map<(List<Place>, Bool), Pattern?>
 
 pub fn Finder.new(group: Group) -> Finder {
   var places = List.filled(group.cells.size, List<Place>())
@@ -67,10 +67,10 @@ pub fn Finder.cells_to_hide(self, audit: Audit, at: Size) -> List<Size> {
 }
 
 fn Finder.patterns_around(self, audit: Audit, at: Size, reach: Reach) -> List<Pattern> {
-  var links = Links()
+  var known = BestRectangles()
   @places[at].flat_map(place => {
     rectangles_through(audit.group, [place], is_opposed: false).filter_map(rectangle => {
-      corners = try @with_linked_rectangles(audit, rectangle, place.table, reach, edit links)
+      corners = try @with_other_tables(audit, rectangle, place.table, reach, edit known)
       @appraise(audit, corners, reach)
     })
   })
@@ -78,25 +78,25 @@ fn Finder.patterns_around(self, audit: Audit, at: Size, reach: Reach) -> List<Pa
 
 // Adds a rectangle in each other table that shares a corner. Returns none if one of those tables
 // has no trade in the cells that would be needed.
-fn Finder.with_linked_rectangles(
+fn Finder.with_other_tables(
   self,
   audit: Audit,
   take corners: List<Corner>,
   first_table: Size,
   reach: Reach,
-  edit links: Links,
+  edit known: BestRectangles,
 ) -> List<Corner>? {
   var done: List<Size> = [first_table]
   while @next_shared_places(corners, done) is some(shared) {
     Place { table, row, column } = shared[0]
     first_shared = audit.group.tables[table].grid[row][column]
     is_opposed = corners.any(corner => corner.at == first_shared and corner.is_opposed)
-    link = links.get_or_insert_by((shared, is_opposed), () => {
+    best = known.get_or_insert_by((shared, is_opposed), () => {
       rectangles = rectangles_through(audit.group, shared, is_opposed)
       copy best_of(rectangles.map(each => @appraise(audit, each, reach)))
     })
 
-    for corner in (try link).corners { _ = corners.push_unique(corner) }
+    for corner in (try best).corners { _ = corners.push_unique(corner) }
     done.push(table)
   }
 

@@ -73,7 +73,7 @@ test "a cell of 1 gets a rectangle that lets it rise" {
     == ["x x 9 12", "x x 9 12", "9 9 9 27", "12 12 27 51"]
 }
 
-const linked = """
+const shared_totals = """
   company,product,partner,port,value
   Acme,tin,north,Quay,100
   Bolt,tea,north,Quay,50
@@ -87,7 +87,7 @@ const linked = """
 test "a hidden total gets a rectangle in each table that shows it" {
   plan = Plan.new(["product,partner", "product,port"], [])
   var audit =
-    Audit.new(tables.make_groups(trades.read(linked, plan.columns), plan, samples.policy)[0])
+    Audit.new(tables.make_groups(trades.read(shared_totals, plan.columns), plan, samples.policy)[0])
   tin_to_north = audit.group.tables[0].grid[1][0]
   for at in Finder.new(audit.group).cells_to_hide(audit, tin_to_north) { audit.hide(at) }
   expect drawn(audit, 0) == ["x 60 x", "x 0 x", "280 60 340"]

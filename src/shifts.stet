@@ -1,4 +1,5 @@
-// Looks for figures that show a range to be wide enough, so that no solver has to be asked.
+// The command's own search for figures that show a range to be wide enough. Such figures pass a
+// company's range without a solver, and catch out a solver that has found a range too narrow.
 //
 // A chain of tables is a network, so a change in one cell can be made up for along paths through
 // other hidden cells. That finds the figures whenever there are any, if the tables form one chain.

@@ -4,10 +4,10 @@ import ./plans { Axes }
 import ./trades { Figure, Trade, total_label }
 
 // The labels of a cell's row and column.
-type Place { row: Text, column: Text }
+type Headings { row: Text, column: Text }
 
 // Each company's total in each cell that has any trade.
-type Shares = Map<Place, Map<Text, Figure>>
+type Shares = Map<Headings, Map<Text, Figure>>
 
 pub type Tally {
   pub readonly trades: ProofOnly<List<Trade>>,
@@ -49,26 +49,26 @@ pub spec fn is_true_to(cell: Cell, trades: [Trade], policy: Policy) -> Bool {
     }
 }
 
-spec fn is_in(trade: Trade, axes: Axes, place: Place) -> Bool {
-  (place.row == total_label or trade.labels.get(axes.rows) == place.row)
-    and (place.column == total_label or trade.labels.get(axes.columns) == place.column)
+spec fn is_in(trade: Trade, axes: Axes, headings: Headings) -> Bool {
+  (headings.row == total_label or trade.labels.get(axes.rows) == headings.row)
+    and (headings.column == total_label or trade.labels.get(axes.columns) == headings.column)
 }
 
-spec fn total_at(shares: Shares, place: Place) -> Int {
-  if shares.get(place) is some(companies) { companies.values().sum() } else { 0 }
+spec fn total_at(shares: Shares, headings: Headings) -> Int {
+  if shares.get(headings) is some(companies) { companies.values().sum() } else { 0 }
 }
 
-spec fn share_at(shares: Shares, place: Place, company: Text) -> Int {
-  if shares.get(place) is some(companies) { companies.get(company) else 0 } else { 0 }
+spec fn share_at(shares: Shares, headings: Headings, company: Text) -> Int {
+  if shares.get(headings) is some(companies) { companies.get(company) else 0 } else { 0 }
 }
 
 spec fn are_shares_of(shares: Shares, trades: [Trade], axes: Axes) -> Bool {
-  every place: Place {
-    total_at(shares, place)
-        == trades.sum(trade => if is_in(trade, axes, place) { trade.value } else { 0 })
+  every headings: Headings {
+    total_at(shares, headings)
+        == trades.sum(trade => if is_in(trade, axes, headings) { trade.value } else { 0 })
       and every company: Text {
-        share_at(shares, place, company)
-          == trades.sum(trade => if is_in(trade, axes, place) and trade.company == company {
+        share_at(shares, headings, company)
+          == trades.sum(trade => if is_in(trade, axes, headings) and trade.company == company {
             trade.value
           } else {
             0
@@ -90,35 +90,38 @@ pub fn Tally.new(trades: [Trade], axes: Axes) -> Tally {
   Tally { trades: proof_only(trades), axes, shares }
 }
 
-// Whether `now` is `earlier` with the trade added at this place, or else just the same there.
+// Whether `now` is `earlier` with the trade added under these headings, or else just the same
+// there.
 spec fn has_gained(
   now: Shares,
   earlier: Shares,
-  place: Place,
+  headings: Headings,
   trade: Trade,
   is_added: Bool,
 ) -> Bool {
   gain = if is_added { trade.value } else { 0 }
-  total_at(now, place) == total_at(earlier, place) + gain and every company: Text {
-    share_at(now, place, company)
-      == share_at(earlier, place, company) + if company == trade.company { gain } else { 0 }
+  total_at(now, headings) == total_at(earlier, headings) + gain and every company: Text {
+    share_at(now, headings, company)
+      == share_at(earlier, headings, company) + if company == trade.company { gain } else { 0 }
   }
 }
 
 fn add_trade(edit shares: Shares, trade: Trade, axes: Axes) {
-  claim every place: Place {
-    has_gained(shares, old shares, place, trade, is_in(trade, axes, place))
+  claim every headings: Headings {
+    has_gained(shares, old shares, headings, trade, is_in(trade, axes, headings))
   }
 
   (row, column) = (trade.labels[axes.rows], trade.labels[axes.columns])
-  add_at(edit shares, trade, Place { row, column })
-  add_at(edit shares, trade, Place { row, column: total_label })
-  add_at(edit shares, trade, Place { row: total_label, column })
-  add_at(edit shares, trade, Place { row: total_label, column: total_label })
+  add_at(edit shares, trade, Headings { row, column })
+  add_at(edit shares, trade, Headings { row, column: total_label })
+  add_at(edit shares, trade, Headings { row: total_label, column })
+  add_at(edit shares, trade, Headings { row: total_label, column: total_label })
 }
 
-fn add_at(edit shares: Shares, trade: Trade, own: Place) {
-  claim every place: Place { has_gained(shares, old shares, place, trade, place == own) }
+fn add_at(edit shares: Shares, trade: Trade, own: Headings) {
+  claim every headings: Headings {
+    has_gained(shares, old shares, headings, trade, headings == own)
+  }
 
   shares.get_or_insert(own, Map()).get_or_insert(trade.company, 0) += trade.value
 }
@@ -131,15 +134,15 @@ pub fn Tally.cell(self, name: Str, coverage: [Text], policy: Policy) -> Cell {
 
   claim result.coverage == coverage and is_true_to(result, @trades, policy)
 
-  place = Place { row: coverage[@axes.rows], column: coverage[@axes.columns] }
-  prove every trade in @trades { covers(coverage, trade) == is_in(trade, @axes, place) }
-  prove total_in(coverage, @trades) == total_at(@shares, place)
+  headings = Headings { row: coverage[@axes.rows], column: coverage[@axes.columns] }
+  prove every trade in @trades { covers(coverage, trade) == is_in(trade, @axes, headings) }
+  prove total_in(coverage, @trades) == total_at(@shares, headings)
   prove every company: Text {
-    share_in(coverage, @trades, company) == share_at(@shares, place, company)
+    share_in(coverage, @trades, company) == share_at(@shares, headings, company)
   }
 
-  var cell = Cell.new(name, coverage, @shares.get(place)?.values() else [], policy)
-  if policy.insiders and @shares.get(place) is some(shares) {
+  var cell = Cell.new(name, coverage, @shares.get(headings)?.values() else [], policy)
+  if policy.insiders and @shares.get(headings) is some(shares) {
     cell.shares = shares.filter((_, share) => share > 0)
   }
 
