@@ -23,7 +23,7 @@ import ./trades
 // cover what a solver does, since it's another program.
 claim never uses files except [files.read, releases.reserve_folder, releases.save, solvers.run]
 
-// No tables are made if half of the sets of --each labels have linked columns.
+// No tables are made if half of the groups have linked columns.
 claim before tables.make_groups(all_trades, plan, policy) {
   Plan.refuse_common_links(plan, all_trades, policy) returned _
 }
@@ -40,7 +40,7 @@ type Command =
 
 data Release {
   tables: TableNames,          // a table to make, such as product,partner. Repeat it for more
-  splits: List<Text>,          // make separate tables for each label in this column
+  each_columns: List<Text>,    // make separate tables for each label in this column
   out: cli.File,               // a new or empty folder for the tables
   dominance: Percent = 70,     // the share at which one company dominates a figure
   margin: Percent = 15,        // how far each way such a figure has to stay in doubt
@@ -59,7 +59,7 @@ Command is cli.Cli
 
 Release is cli.Cli {
   tables as "--table ROWS,COLUMNS"
-  splits as "--each COLUMN"
+  each_columns as "--each COLUMN"
   out as "--out FOLDER"
   dominance as "--dominance PERCENT"
   margin as "--margin PERCENT"
@@ -96,7 +96,7 @@ fn release(trades_file: Path, options: Release) -> u8 {
 }
 
 fn read_groups(trades_file: Path, options: Release) -> List<Group> {
-  plan = Plan.new(options.tables, options.splits)
+  plan = Plan.new(options.tables, options.each_columns)
   all_trades = trades.read(io.read_text(trades_file), plan.columns)
   policy = Policy {
     dominance: options.dominance,

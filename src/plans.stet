@@ -14,25 +14,25 @@ import ./trades { Trade }
 pub data Axes { rows: Size, columns: Size } where rows != columns
 
 pub type Plan {
-  // The columns to read from the trades. The first `split_count` of them split the trades into
-  // periods or the like, each of which gets its own copy of every table.
+  // The columns to read from the trades. The first `each_count` are those of --each. Trades
+  // that have the same labels in those make one group of tables, such as a year's.
   pub readonly columns: List<Text>,
-  pub readonly split_count: Size,
+  pub readonly each_count: Size,
   pub readonly tables: List<Axes>,
 }
 
 // Each of `tables` is written as "ROWS,COLUMNS".
-pub fn Plan.new(tables: [Text], splits: [Text]) -> Plan {
-  var plan = Plan { columns: [], split_count: 0, tables: [] }
-  for name in splits { _ = plan.add_column(name) }
-  plan.split_count = plan.columns.size
+pub fn Plan.new(tables: [Text], each_columns: [Text]) -> Plan {
+  var plan = Plan { columns: [], each_count: 0, tables: [] }
+  for name in each_columns { _ = plan.add_column(name) }
+  plan.each_count = plan.columns.size
 
   var joined = graph.UnionFind.new()
   for table in tables {
     (rows, some(columns)) = table.cut(',')
       else fail error.other("--table {table} should be two columns, as in product,partner")
     (rows_at, columns_at) = (plan.add_column(rows), plan.add_column(columns))
-    if min(rows_at, columns_at) < plan.split_count {
+    if min(rows_at, columns_at) < plan.each_count {
       fail error.other("--table {table} uses a column that --each uses too")
     }
 
@@ -57,71 +57,74 @@ fn Plan.add_column(edit self, name: Str) -> Size {
   @columns.size - 1
 }
 
-// Returns the trades for each copy of the tables, by the labels that say which copy it is.
-pub fn Plan.split(self, all_trades: [Trade]) -> Map<List<Text>, List<Trade>> {
-  claim every trade in all_trades { result.has(trade.labels[..@split_count]) }
-  claim every split, split_trades in result {
-    split_trades == all_trades.filter(trade => trade.labels.first_items(@split_count) == split)
+// Returns the trades for each group, by its labels in the columns of --each.
+pub fn Plan.trades_by_group(self, all_trades: [Trade]) -> Map<List<Text>, List<Trade>> {
+  claim every trade in all_trades { result.has(trade.labels[..@each_count]) }
+  claim every each_labels, group_trades in result {
+    group_trades == all_trades.filter(trade => trade.labels.first_items(@each_count) == each_labels)
   }
 
-  all_trades.group_by(trade => copy trade.labels[..@split_count])
+  all_trades.group_by(trade => copy trade.labels[..@each_count])
 }
 
 // Whether the tables use both columns, no table crosses them, and these trades link them.
 // Against insiders, it's enough that they do without one company's.
-spec fn Plan.is_link(self, split_trades: [Trade], policy: Policy, first: Int, second: Int) -> Bool {
-  @split_count <= first < second < @columns.size
+spec fn Plan.is_link(self, group_trades: [Trade], policy: Policy, first: Int, second: Int) -> Bool {
+  @each_count <= first < second < @columns.size
     and not any axes in @tables {
       (axes.rows == first and axes.columns == second)
         or (axes.rows == second and axes.columns == first)
     }
-    and (any lot: [Trade] { links.divides(lot, split_trades, first, second) }
-      or (policy.insiders and any trade in split_trades {
-        links.is_divided_for(trade.company, split_trades, first, second)
+    and (any lot: [Trade] { links.divides(lot, group_trades, first, second) }
+      or (policy.insiders and any trade in group_trades {
+        links.is_divided_for(trade.company, group_trades, first, second)
       }))
 }
 
-pub spec fn Plan.has_link(self, split_trades: [Trade], policy: Policy) -> Bool {
+pub spec fn Plan.has_link(self, group_trades: [Trade], policy: Policy) -> Bool {
   any first in 0..@columns.size {
-    any second in 0..@columns.size { @is_link(split_trades, policy, first, second) }
+    any second in 0..@columns.size { @is_link(group_trades, policy, first, second) }
   }
 }
 
-// Fails if at least half of the copies of the tables have linked columns. A few small copies can
-// have them by chance, but so many suggest a real grouping, whose exceptions hide it in the rest.
+// Fails if at least half of the groups have linked columns. A few small ones can have them by
+// chance, but so many suggest a real classification, whose exceptions hide it in the rest.
 pub fn Plan.refuse_common_links(self, all_trades: [Trade], policy: Policy) {
-  spec sets = @split(all_trades).values()
-  claim fails == (sets.size > 0 and 2 * sets.count(set => @has_link(set, policy)) >= sets.size)
+  spec groups = @trades_by_group(all_trades).values()
+  claim fails
+    == (groups.size > 0 and 2 * groups.count(own => @has_link(own, policy)) >= groups.size)
 
-  trades_by_split = @split(all_trades)
+  by_group = @trades_by_group(all_trades)
   var linked = List<(List<Text>, Link)>()
-  for at in 0..trades_by_split.size {
-    invariant linked.size == sets[..at].count(set => @has_link(set, policy))
+  for at in 0..by_group.size {
+    invariant linked.size == groups[..at].count(own => @has_link(own, policy))
 
-    if @find_link(trades_by_split.value_at(at), policy) is some(link) {
-      linked.push((trades_by_split.key_at(at), link))
+    if @find_link(by_group.value_at(at), policy) is some(link) {
+      linked.push((by_group.key_at(at), link))
     }
   }
 
-  if 2 * linked.size < trades_by_split.size { return }
-  (split, link) = linked.min_by(((labels, _)) => labels[..]) else return
+  if 2 * linked.size < by_group.size { return }
+  (each_labels, link) = linked.min_by(((labels, _)) => labels[..]) else return
   reason = system.unquoted_line(link.message())
-  fail error.other(if split.is_empty() { "{reason}" } else { "in {split.join(" ")}, {reason}" })
+  fail error.other(
+    if each_labels.is_empty() { "{reason}" } else { "in {each_labels.join(" ")}, {reason}" }
+  )
 }
 
 // Returns the first two columns that are linked. A table that crosses two columns shows any such
 // link to the checks, by its zeros.
-pub fn Plan.find_link(self, split_trades: [Trade], policy: Policy) -> Link? {
-  claim (result is not none) == @has_link(split_trades, policy)
+pub fn Plan.find_link(self, group_trades: [Trade], policy: Policy) -> Link? {
+  claim (result is not none) == @has_link(group_trades, policy)
 
-  insiders = if policy.insiders { trades.companies_in(split_trades) } else { [] }
-  for first in @split_count..@columns.size {
+  insiders = if policy.insiders { trades.companies_in(group_trades) } else { [] }
+  for first in @each_count..@columns.size {
     for second in first + 1..@columns.size {
       is_crossed = @tables.has(Axes { rows: first, columns: second })
         or @tables.has(Axes { rows: second, columns: first })
       if is_crossed { continue }
-      if links.can_divide(split_trades, first, second)
-          or links.can_divide_for_any(insiders, split_trades, first, second) {
+      if links.can_divide(group_trades, first, second)
+          or links.can_divide_for_any(insiders, group_trades, first, second) {
         return Link { first: @columns[first], second: @columns[second] }
       }
     }

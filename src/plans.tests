@@ -3,12 +3,12 @@ import ./samples { Layout, SmallTrade, SmallTrades }
 
 fn refusal(
   tables: [Text],
-  splits: [Text] = [],
+  each_columns: [Text] = [],
   text: Str? = none,
   policy: Policy = samples.policy,
 ) -> Text {
   {
-    plan = Plan.new(tables, splits)
+    plan = Plan.new(tables, each_columns)
     if text is some(records) {
       plan.refuse_common_links(trades.read(records, plan.columns), policy)
     }
@@ -21,7 +21,7 @@ fn refusal(
 
 test "each column is read once, however many tables use it" {
   plan = Plan.new(["product,partner", "port,product"], ["year"])
-  expect plan.columns == ["year", "product", "partner", "port"] and plan.split_count == 1
+  expect plan.columns == ["year", "product", "partner", "port"] and plan.each_count == 1
   expect plan.tables == [Axes { rows: 1, columns: 2 }, Axes { rows: 3, columns: 1 }]
 }
 
@@ -76,31 +76,31 @@ const nested = """
   a,2026,metal,tea,north,1
   """
 
-test "a column that groups another is refused, unless a table crosses the two" {
+test "a column that classifies another is refused, unless a table crosses the two" {
   expect refusal(["sector,partner", "product,partner"], ["year"], nested)
     == "in 2025, sector and product are linked in a way that can't be checked"
   expect refusal(["sector,product", "product,partner"], ["year"], nested) == "accepted"
   expect refusal(["sector,partner", "product,partner"], [], nested) == "accepted"
 }
 
-test "a grouping in one year is found, whatever the other years have" {
+test "a link in one year is found, whatever the other years have" {
   year = each(2024, 2027)
   salt = "a,{year},food,salt,north,1\na,{year},metal,salt,north,1\n"
   (header, some(lines)) = nested.cut('\n') else panic("there are trades")
   records = each("{header}\n{salt}{lines}", "{nested}\n{salt}")
   plan = Plan.new(["sector,partner", "product,partner"], ["year"])
-  for split, split_trades in plan.split(trades.read(records, plan.columns)) {
-    expected: Link? = if split[0] == "2025" {
+  for each_labels, group_trades in plan.trades_by_group(trades.read(records, plan.columns)) {
+    expected: Link? = if each_labels[0] == "2025" {
       Link { first: "sector", second: "product" }
     } else {
       none
     }
 
-    expect plan.find_link(split_trades, samples.policy) == expected
+    expect plan.find_link(group_trades, samples.policy) == expected
   }
 }
 
-test "a trade of 0 doesn't break a grouping" {
+test "a trade of 0 doesn't break a link" {
   records = "company,sector,product,partner,value\na,food,tea,north,5\na,metal,tin,north,5\n"
   tables: List<Text> = ["product,partner", "sector,partner"]
   expect refusal(tables, [], "{records}a,metal,tea,north,0")
@@ -108,7 +108,7 @@ test "a trade of 0 doesn't break a grouping" {
   expect refusal(tables, [], "{records}a,metal,tea,north,1") == "accepted"
 }
 
-test "a column with one label groups nothing" {
+test "a column with one label is linked to no other" {
   expect refusal(["a,b", "a,c"], [], "company,a,b,c,value\nx,1,1,1,5\nx,2,1,1,5") == "accepted"
 }
 

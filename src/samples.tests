@@ -26,7 +26,9 @@ pub table Layout | tables: Str {
 pub fn words_in(text: Str) -> List<Text> { text.words().map(word => copy word) }
 
 // `layout` has the tables with spaces between them, as in "a,b b,c".
-pub fn plan_for(layout: Str, splits: [Text] = []) -> Plan { Plan.new(words_in(layout), splits) }
+pub fn plan_for(layout: Str, each_columns: [Text] = []) -> Plan {
+  Plan.new(words_in(layout), each_columns)
+}
 
 pub fn SmallTrade.label(self, column: Str) -> Text {
   "{column}{match column { "a" => @a; "b" => @b; "c" => @c; else => @d }}"

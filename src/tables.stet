@@ -5,12 +5,13 @@ import ./plans { Axes, Plan }
 import ./tallies { Tally, is_true_to }
 import ./trades { Figure, Trade, total_label }
 
-// Tables that are connected by shared cells. They all have the same grand total, so they're
-// released together or not at all. No trade is in two groups.
+// The tables for one label in each column of --each, such as one year's. They're connected by
+// shared cells, if only the grand total, so they're released together or not at all. No trade is in
+// two groups.
 pub type Group {
-  pub readonly split: List<Text>,  // the labels that its trades have in the columns of --each
-  pub readonly link: Link?,        // a link between columns, which bars its release
-  pub readonly cells: List<Cell>,  // each cell once, however many tables show it
+  pub readonly each_labels: List<Text>,  // the labels that its trades have in the columns of --each
+  pub readonly link: Link?,              // a link between columns, which bars its release
+  pub readonly cells: List<Cell>,        // each cell once, however many tables show it
   pub readonly tables: List<Table>,
   pub readonly sums: List<Sum>,
   pub readonly policy: Policy,
@@ -91,7 +92,7 @@ spec fn ends_with_total(line: [Size], figures: [Int]) -> Bool {
 pub fn make_groups(all_trades: [Trade], plan: Plan, policy: Policy) -> List<Group> {
   claim every group in result {
     own_trades =
-      all_trades.filter(trade => trade.labels.first_items(plan.split_count) == group.split)
+      all_trades.filter(trade => trade.labels.first_items(plan.each_count) == group.each_labels)
     every cell in group.cells { is_true_to(cell, own_trades, policy) }
       and (group.link is not none) == plan.has_link(own_trades, policy)
       and group.policy == policy
@@ -100,15 +101,15 @@ pub fn make_groups(all_trades: [Trade], plan: Plan, policy: Policy) -> List<Grou
       }
   }
 
-  trades_by_split = plan.split(all_trades)
-  trades_by_split.keys().sorted().map(split => {
-    group_trades = trades_by_split.get(split) else panic("the key is the map's own")
-    make_group(split, group_trades, plan, policy)
+  by_group = plan.trades_by_group(all_trades)
+  by_group.keys().sorted().map(each_labels => {
+    group_trades = by_group.get(each_labels) else panic("the key is the map's own")
+    make_group(each_labels, group_trades, plan, policy)
   })
 }
 
-fn make_group(split: [Text], group_trades: [Trade], plan: Plan, policy: Policy) -> Group {
-  claim result.split == split
+fn make_group(each_labels: [Text], group_trades: [Trade], plan: Plan, policy: Policy) -> Group {
+  claim result.each_labels == each_labels
     and every cell in result.cells { is_true_to(cell, group_trades, policy) }
   claim (result.link is not none) == plan.has_link(group_trades, policy)
   claim result.policy == policy
@@ -118,12 +119,12 @@ fn make_group(split: [Text], group_trades: [Trade], plan: Plan, policy: Policy) 
 
   labels = List.filled_by(plan.columns.size, column => labels_in(group_trades, column))
   cells = make_cells(group_trades, labels, plan, policy)
-  tables = plan.tables.map(axes => make_table(split, axes, labels, plan, cells))
+  tables = plan.tables.map(axes => make_table(each_labels, axes, labels, plan, cells))
   sums = tables.flat_map(table => table.sums())
   link = plan.find_link(group_trades, policy)
   insiders = if policy.insiders { trades.companies_in(group_trades) } else { [] }
   Group {
-    split,
+    each_labels,
     link,
     cells: cells.values(),
     tables,
@@ -181,7 +182,7 @@ fn make_cells(
 }
 
 fn make_table(
-  split: [Text],
+  each_labels: [Text],
   axes: Axes,
   labels: [List<Text>],
   plan: Plan,
@@ -201,7 +202,7 @@ fn make_table(
   }))
 
   Table {
-    name: (split + [row_name, column_name]).map(word => word.percent_encode()).join("+"),
+    name: (each_labels + [row_name, column_name]).map(word => word.percent_encode()).join("+"),
     axes,
     corner_label: "{row_name} / {column_name}",
     row_labels,

@@ -30,7 +30,7 @@ test "a table has sorted labels and totals, and adds up each company's trades" {
   expect group.drawn(table) == ["0 80 80", "90* 10* 100*", "90* 90 180*"]
 }
 
-test "each split is a group, whose tables have names that are safe for files" {
+test "each year is a group, whose tables have names that are safe for files" {
   names = groups_for(["product,partner", "port,product"])
     .map(group => { group.tables.map(table => table.name).join(" ") })
 

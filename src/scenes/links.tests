@@ -32,7 +32,7 @@ fn partner_report(status: Str, partner: Str, detail: Str) -> Text {
 }
 
 // In 2024, Acme's hidden tin would be metal's 400 less copper's 300.
-test "a grouping that only one year has releases nothing" {
+test "a link that only one year has releases nothing" {
   with_tool(() => {
     write_file(
       "trades.csv",
@@ -53,7 +53,7 @@ test "a grouping that only one year has releases nothing" {
 }
 
 // Acme's hidden tin to North would be metal's 400 less copper's 300.
-test "a grouping with an exception releases nothing" {
+test "a link releases nothing, though one product is in two sectors" {
   zero_trade: Str = each("", "Acme,0,salt,metal,North\n")
   tin = "Acme,100,tin,metal,North\n" + in_pairs(["100,tin,metal,South"])
   others = in_pairs([
@@ -139,7 +139,7 @@ test "whichever partners are linked, just those are withheld, unless they're hal
   })
 }
 
-test "a grouping that only one company's trades break is refused against insiders" {
+test "a link that only one company's trades break is refused against insiders" {
   grouped = in_threes([
     "100,tin,metal,North", "100,tin,metal,South", "100,salt,food,North", "100,salt,food,South",
   ])
@@ -151,7 +151,7 @@ test "a grouping that only one company's trades break is refused against insider
   })
 }
 
-test "a set that's only linked for one company is withheld against insiders" {
+test "a group that's only linked for one company is withheld against insiders" {
   others = unlinked_trades("Arvel") + unlinked_trades("Corvia")
   brenna = linked_trades("Brenna") + "Acme,30,Brenna,tin,2024,West\n"
 
