@@ -11,6 +11,10 @@ pub data Policy {
 
 pub fn Policy.margin_for(self, value: Figure) -> Figure { (value * @margin).ceil_div(100) }
 
+fn Policy.is_dominant(self, share: Figure, value: Figure) -> Bool {
+  share > 0 and share * 100 >= @dominance * value
+}
+
 // Which trades a cell covers, as a label for each of the plan's columns. It has "Total" for a
 // column that the cell isn't broken down by, so it's the same in every table that shows the cell.
 pub type Coverage = List<Text>
@@ -29,14 +33,17 @@ pub data Cell {
 } where margin is none or value > 0, shares.all((_, share) => 0 < share <= value)
 
 // `shares` has each company's total in the cell.
-pub fn Cell.new(name: Str, coverage: [Text], shares: [Figure], policy: Policy) -> Cell {
-  claim result.coverage == coverage and result.value == shares.sum()
-  claim result.is_sensitive()
-    == any share in shares { share > 0 and share * 100 >= policy.dominance * shares.sum() }
+pub fn Cell.new(name: Str, coverage: [Text], shares: Map<Text, Figure>, policy: Policy) -> Cell {
+  spec amounts = shares.values()
+  claim result.coverage == coverage and result.value == amounts.sum()
+  claim result.is_sensitive() == any share in amounts {
+    share > 0 and share * 100 >= policy.dominance * amounts.sum()
+  }
+
   claim if result.margin is some(margin) { margin * 100 >= policy.margin * result.value }
 
   // Whatever the policy, a figure that's all one company's is sensitive.
-  claim if shares.size == 1 and shares[0] > 0 { result.is_sensitive() }
+  claim if amounts.size == 1 and amounts[0] > 0 { result.is_sensitive() }
 
   // However small a figure is, it can't pass while it can be worked out exactly.
   claim if result.margin is some(margin) { margin > 0 }
@@ -44,10 +51,16 @@ pub fn Cell.new(name: Str, coverage: [Text], shares: [Figure], policy: Policy) -
   // No check asks for a negative figure, which would keep its tables back forever.
   claim if result.margin is some(margin) { margin <= result.value }
 
-  value = Figure.of(shares.sum()) else panic("all the trades add up to a Figure")
-  is_dominated = shares.any(share => share > 0 and share * 100 >= policy.dominance * value)
+  value = Figure.of(shares.values().sum()) else panic("all the trades add up to a Figure")
+  is_dominated = shares.any((_, share) => policy.is_dominant(share, value))
   margin: Figure? = if is_dominated { policy.margin_for(value) } else { none }
-  Cell { name, coverage, value, margin }
+  kept: Map<Text, Figure> = if policy.insiders {
+    shares.filter((_, share) => share > 0)
+  } else {
+    Map()
+  }
+
+  Cell { name, coverage, value, margin, shares: kept }
 }
 
 pub fn Cell.is_sensitive(self) -> Bool { @margin is not none }
@@ -64,7 +77,7 @@ pub spec fn Cell.is_kept_from(self, company: Text, policy: Policy) -> Bool {
 }
 
 pub fn Cell.dominators(self, policy: Policy) -> List<Text> {
-  @shares.keys().filter(company => @share_of(company) * 100 >= policy.dominance * @value)
+  @shares.keys().filter(company => policy.is_dominant(@share_of(company), @value))
 }
 
 // Returns those of the companies that mustn't be able to narrow this cell down.

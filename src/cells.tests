@@ -1,5 +1,7 @@
 fn margin_for(shares: [Figure]) -> Figure? {
-  Cell.new("tea", ["tea"], shares, Policy { dominance: 70, margin: 15 }).margin
+  var by_company = Map<Text, Figure>()
+  for company, share in shares { by_company["{company}"] = share }
+  Cell.new("tea", ["tea"], by_company, Policy { dominance: 70, margin: 15 }).margin
 }
 
 test "a company dominates from exactly the policy's share" {

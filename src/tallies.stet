@@ -141,10 +141,5 @@ pub fn Tally.cell(self, name: Str, coverage: [Text], policy: Policy) -> Cell {
     share_in(coverage, @trades, company) == share_at(@shares, headings, company)
   }
 
-  var cell = Cell.new(name, coverage, @shares.get(headings)?.values() else [], policy)
-  if policy.insiders and @shares.get(headings) is some(shares) {
-    cell.shares = shares.filter((_, share) => share > 0)
-  }
-
-  cell
+  Cell.new(name, coverage, @shares.get(headings) else Map(), policy)
 }
