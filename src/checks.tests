@@ -208,7 +208,7 @@ fn drawn_years(seed: Int, layout: Layout, insiders: Bool) -> List<Group> {
     labels: plan.columns.map(column => "{rng.below(if column == "year" { 3 } else { 6 })}"),
   })
 
-  tables.make_groups(all_trades, plan, Policy { dominance: 70, margin: 50, insiders })
+  samples.groups_from(all_trades, plan, Policy { dominance: 70, margin: 50, insiders })
 }
 
 // Ten seconds are allowed for finding the fault, which is one timeout.
@@ -457,10 +457,10 @@ test "against insiders, cells are hidden just while a plain model finds a range 
 
   margins: List<Percent> = [15, 50, 100]
   policy = Policy { dominance: rng.between(45, 90), margin: margins[rng.below(3)], insiders: true }
-  group = tables.make_groups(all_trades, plan, policy)[0]
+  group = samples.groups_from(all_trades, plan, policy)[0]
   if group.link is not none { return }
 
-  usual = tables.make_groups(all_trades, plan, Policy { ..policy, insiders: false })
+  usual = samples.groups_from(all_trades, plan, Policy { ..policy, insiders: false })
   shares = companies.map(company => counted_shares(group, all_trades, company))
   var is_hidden = run(usual, [:takes(1s)])[0].char_list().map(mark => mark == 'x')
   for at in 0..is_hidden.size {
@@ -499,7 +499,7 @@ test "a spare takes over from a solver that never finds a company's range" {
   })
 
   policy = Policy { ..samples.against_insiders, margin: 100 }
-  groups = tables.make_groups(all_trades, Plan.new(["a,b", "a,c", "a,d"], []), policy)
+  groups = samples.groups_from(all_trades, Plan.new(["a,b", "a,c", "a,d"], []), policy)
   expect run(groups, [:lazy])
     == ["the solver found too narrow a range for d=0, and hiding more won't help"]
   expect run(groups, [:lazy, :takes(1s)]) == [marks(groups[0].cells.map(cell => cell.value > 0))]

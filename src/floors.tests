@@ -68,5 +68,5 @@ test "floors are real in sparse tables, in any chain and in any four tables" {
     }
   }
 
-  expect_real_floors(tables.make_groups(all_trades, plan, samples.policy)[0])
+  expect_real_floors(samples.groups_from(all_trades, plan, samples.policy)[0])
 }

@@ -1,6 +1,5 @@
 import ./plans { Plan }
 import ./samples
-import ./tables
 import ./trades
 
 fn invented(options: Options) -> Text {
@@ -24,7 +23,7 @@ test "there are as many trades and labels as were asked for" {
 test "by default, some of the shared totals are sensitive, and most cells aren't" {
   plan = Plan.new(["product,partner", "product,port"], ["year"])
   all = trades.read(invented(Options {}), plan.columns)
-  cells = tables.make_groups(all, plan, samples.policy).flat_map(group => group.cells)
+  cells = samples.groups_from(all, plan, samples.policy).flat_map(group => group.cells)
   expect cells.any(cell => cell.name == "product=tin" and cell.is_sensitive())
   expect cells.count(cell => cell.is_sensitive()) < cells.size / 3
 }

@@ -7,6 +7,7 @@ import system
 import ./cells { Percent, Policy }
 import ./checks { Outcome }
 import ./flows
+import ./grouped_trades { GroupedTrades }
 import ./inventions
 import ./orders { Order }
 import ./panels
@@ -24,9 +25,7 @@ import ./trades
 claim never uses files except [files.read, releases.reserve_folder, releases.save, solvers.run]
 
 // No tables are made if half of the groups have linked columns.
-claim before tables.make_groups(all_trades, plan, policy) {
-  Plan.refuse_common_links(plan, all_trades, policy) returned _
-}
+claim before tables.make_groups(grouped) { GroupedTrades.refuse_common_links(grouped) returned _ }
 
 // A solver is only reached by way of the function whose claims say what it's asked.
 claim never uses Solvers.ask except [panels.Panel.get_answer]
@@ -104,8 +103,9 @@ fn read_groups(trades_file: Path, options: Release) -> List<Group> {
     insiders: options.insiders,
   }
 
-  plan.refuse_common_links(all_trades, policy)
-  tables.make_groups(all_trades, plan, policy)
+  grouped = GroupedTrades.new(all_trades, plan, policy)
+  grouped.refuse_common_links()
+  tables.make_groups(grouped)
 }
 
 // A table that can't be saved doesn't stop the others, since a reader of fewer tables knows less.

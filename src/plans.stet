@@ -5,7 +5,6 @@
 // way, since a cell could then pass its check and still be worked out.
 import error
 import graph
-import system
 import ./cells { Policy }
 import ./links { Link }
 import ./trades { Trade }
@@ -85,31 +84,6 @@ pub spec fn Plan.has_link(self, group_trades: [Trade], policy: Policy) -> Bool {
   any first in 0..@columns.size {
     any second in 0..@columns.size { @is_link(group_trades, policy, first, second) }
   }
-}
-
-// Fails if at least half of the groups have linked columns. A few small ones can have them by
-// chance, but so many suggest a real classification, whose exceptions hide it in the rest.
-pub fn Plan.refuse_common_links(self, all_trades: [Trade], policy: Policy) {
-  spec groups = @trades_by_group(all_trades).values()
-  claim fails
-    == (groups.size > 0 and 2 * groups.count(own => @has_link(own, policy)) >= groups.size)
-
-  by_group = @trades_by_group(all_trades)
-  var linked = List<(List<Text>, Link)>()
-  for at in 0..by_group.size {
-    invariant linked.size == groups[..at].count(own => @has_link(own, policy))
-
-    if @find_link(by_group.value_at(at), policy) is some(link) {
-      linked.push((by_group.key_at(at), link))
-    }
-  }
-
-  if 2 * linked.size < by_group.size { return }
-  (each_labels, link) = linked.min_by(((labels, _)) => labels[..]) else return
-  reason = system.unquoted_line(link.message())
-  fail error.other(
-    if each_labels.is_empty() { "{reason}" } else { "in {each_labels.join(" ")}, {reason}" }
-  )
 }
 
 // Returns the first two columns that are linked. A table that crosses two columns shows any such

@@ -1,4 +1,5 @@
 import random
+import ./grouped_trades { GroupedTrades }
 import ./samples { Layout, SmallTrade, SmallTrades }
 
 fn refusal(
@@ -10,7 +11,7 @@ fn refusal(
   {
     plan = Plan.new(tables, each_columns)
     if text is some(records) {
-      plan.refuse_common_links(trades.read(records, plan.columns), policy)
+      GroupedTrades.new(trades.read(records, plan.columns), plan, policy).refuse_common_links()
     }
   } catch e {
     return "{e}"

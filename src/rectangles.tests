@@ -86,8 +86,9 @@ const shared_totals = """
 
 test "a hidden total gets a rectangle in each table that shows it" {
   plan = Plan.new(["product,partner", "product,port"], [])
-  var audit =
-    Audit.new(tables.make_groups(trades.read(shared_totals, plan.columns), plan, samples.policy)[0])
+  var audit = Audit.new(
+    samples.groups_from(trades.read(shared_totals, plan.columns), plan, samples.policy)[0]
+  )
   tin_to_north = audit.group.tables[0].grid[1][0]
   for at in Finder.new(audit.group).cells_to_hide(audit, tin_to_north) { audit.hide(at) }
   expect drawn(audit, 0) == ["x 60 x", "x 0 x", "280 60 340"]
@@ -105,7 +106,7 @@ test "patterns further off are hidden when those around a cell are used up" {
   }
 
   plan = Plan.new(["a,b", "b,c", "c,d"], [])
-  group = tables.make_groups(trades.read(records, plan.columns), plan, samples.policy)[0]
+  group = samples.groups_from(trades.read(records, plan.columns), plan, samples.policy)[0]
   var audit = Audit.new(group)
   expect is_safe_unaided(edit audit, 0)
 }
@@ -145,7 +146,7 @@ test "the search for a pattern is quick, for every kind of cell in large tables"
     }
   }
 
-  group = tables.make_groups(all_trades, plan, samples.policy)[0]
+  group = samples.groups_from(all_trades, plan, samples.policy)[0]
   (finder, audit) = (Finder.new(group), Audit.new(group))
   for table in group.tables {
     for (row, column) in [(0, 0), (0, 100), (100, 0), (100, 100)] {

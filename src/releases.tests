@@ -2,7 +2,6 @@ import ./audits { Audit }
 import ./plans { Plan }
 import ./questions { Answer }
 import ./samples
-import ./tables
 import ./trades
 
 test "a table shows exact figures, and one mark for every hidden cell" {
@@ -24,7 +23,7 @@ test "a table shows exact figures, and one mark for every hidden cell" {
 test "a label can't break the table or run as a formula" {
   plan = Plan.new(["a,b"], [])
   records = "company,a,b,value\nAcme,=1+1,\"x, y\",5\nBolt,=1+1,\"x, y\",5\n"
-  group = tables.make_groups(trades.read(records, plan.columns), plan, samples.policy)[0]
+  group = samples.groups_from(trades.read(records, plan.columns), plan, samples.policy)[0]
   cleared = Audit.new(group).cleared() else panic("nothing is sensitive")
   expect to_csv(cleared, 0, :by_label).lines()
     == [`a / b,"x, y",Total`, `"'=1+1","10","10"`, "Total,10,10"]

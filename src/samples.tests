@@ -1,6 +1,7 @@
 // Trades, tables and questions that several modules' tests use.
 import ./audits { Audit }
 import ./cells { Policy }
+import ./grouped_trades { GroupedTrades }
 import ./plans { Plan }
 import ./questions { Answer, Equation, Question }
 import ./simplex
@@ -30,6 +31,11 @@ pub fn plan_for(layout: Str, each_columns: [Text] = []) -> Plan {
   Plan.new(words_in(layout), each_columns)
 }
 
+// Makes the tables even if the command would refuse them for their links.
+pub fn groups_from(all_trades: [Trade], plan: Plan, rules: Policy) -> List<Group> {
+  tables.make_groups(GroupedTrades.new(all_trades, plan, rules))
+}
+
 pub fn SmallTrade.label(self, column: Str) -> Text {
   "{column}{match column { "a" => @a; "b" => @b; "c" => @c; else => @d }}"
 }
@@ -42,7 +48,7 @@ pub fn small_group(small_trades: SmallTrades, layout: Layout, rules: Policy = po
     labels: plan.columns.map(column => trade.label(column)),
   })
 
-  tables.make_groups(all_trades, plan, rules)[0]
+  groups_from(all_trades, plan, rules)[0]
 }
 
 // Makes one table from rows such as "50* 20", where a star marks a figure that's one company's. Any
@@ -60,7 +66,7 @@ pub fn group_of(rows: [Str]) -> Group {
     }
   }
 
-  tables.make_groups(all_trades, Plan.new(["a,b"], []), policy)[0]
+  groups_from(all_trades, Plan.new(["a,b"], []), policy)[0]
 }
 
 // Makes one table against insiders from rows such as "A90+B10 50". A letter names a company, and a
@@ -83,7 +89,7 @@ pub fn rivals_in(rows: [Str], margin: cells.Percent = 15) -> Group {
     }
   }
 
-  tables.make_groups(all_trades, Plan.new(["a,b"], []), Policy { ..against_insiders, margin })[0]
+  groups_from(all_trades, Plan.new(["a,b"], []), Policy { ..against_insiders, margin })[0]
 }
 
 // Hides the cells that have trade, but each bit of `published` leaves some of them in print.

@@ -1,5 +1,6 @@
 // Adds the trades up into tables, and finds the cells that those tables share.
 import ./cells { Cell, Coverage, Policy }
+import ./grouped_trades { GroupTrades, GroupedTrades }
 import ./links { Link }
 import ./plans { Axes, Plan }
 import ./tallies { Tally, is_true_to }
@@ -89,10 +90,13 @@ spec fn ends_with_total(line: [Size], figures: [Int]) -> Bool {
     and line[..line.size - 1].sum(at => figures.get(at) else 0) == (figures.get(total) else 0)
 }
 
-pub fn make_groups(all_trades: [Trade], plan: Plan, policy: Policy) -> List<Group> {
+pub fn make_groups(grouped: GroupedTrades) -> List<Group> {
+  spec plan = grouped.plan
+  spec policy = grouped.policy
   claim every group in result {
-    own_trades =
-      all_trades.filter(trade => trade.labels.first_items(plan.each_count) == group.each_labels)
+    own_trades = grouped.all_trades.filter(
+      trade => trade.labels.first_items(plan.each_count) == group.each_labels
+    )
     every cell in group.cells { is_true_to(cell, own_trades, policy) }
       and (group.link is not none) == plan.has_link(own_trades, policy)
       and group.policy == policy
@@ -101,27 +105,22 @@ pub fn make_groups(all_trades: [Trade], plan: Plan, policy: Policy) -> List<Grou
       }
   }
 
-  by_group = plan.trades_by_group(all_trades)
-  by_group.keys().sorted().map(each_labels => {
-    group_trades = by_group.get(each_labels) else panic("the key is the map's own")
-    make_group(each_labels, group_trades, plan, policy)
-  })
+  grouped.groups.map(own => make_group(own, grouped.plan, grouped.policy))
 }
 
-fn make_group(each_labels: [Text], group_trades: [Trade], plan: Plan, policy: Policy) -> Group {
-  claim result.each_labels == each_labels
-    and every cell in result.cells { is_true_to(cell, group_trades, policy) }
-  claim (result.link is not none) == plan.has_link(group_trades, policy)
-  claim result.policy == policy
+fn make_group(own: GroupTrades, plan: Plan, policy: Policy) -> Group {
+  claim result.each_labels == own.each_labels
+    and every cell in result.cells { is_true_to(cell, own.trades, policy) }
+  claim result.link == own.link and result.policy == policy
   claim if policy.insiders {
-    every trade in group_trades { result.insiders.has(trade.company) }
+    every trade in own.trades { result.insiders.has(trade.company) }
   }
 
+  GroupTrades { each_labels, trades: group_trades, link } = own
   labels = List.filled_by(plan.columns.size, column => labels_in(group_trades, column))
   cells = make_cells(group_trades, labels, plan, policy)
   tables = plan.tables.map(axes => make_table(each_labels, axes, labels, plan, cells))
   sums = tables.flat_map(table => table.sums())
-  link = plan.find_link(group_trades, policy)
   insiders = if policy.insiders { trades.companies_in(group_trades) } else { [] }
   Group {
     each_labels,

@@ -12,7 +12,7 @@ const records = """
 
 fn groups_for(wanted: [Text]) -> List<Group> {
   plan = Plan.new(wanted, ["year"])
-  make_groups(trades.read(records, plan.columns), plan, samples.policy)
+  samples.groups_from(trades.read(records, plan.columns), plan, samples.policy)
 }
 
 // Puts a star after each sensitive figure.
@@ -94,7 +94,7 @@ fn kept_from(lines: [Str], dominance: cells.Percent = 70) -> Text {
   plan = Plan.new(["a,b"], [])
   text = "company,value,a,b\n" + lines.map(line => "{line},1,1\n").join("")
   policy = Policy { ..samples.against_insiders, dominance }
-  cell = make_groups(trades.read(text, plan.columns), plan, policy)[0].cells[0]
+  cell = samples.groups_from(trades.read(text, plan.columns), plan, policy)[0].cells[0]
   cell.kept_from(["acme", "bolt", "cole", "zinc"], policy).join(" ")
 }
 
