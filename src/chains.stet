@@ -49,11 +49,17 @@ fn routes_from(first: Step, steps: [Step]) -> List<List<Step>> {
 
 fn Chain.along(route: [Step], group: Group) -> Chain {
   var chain = Chain { junctions: [], next: Map() }
-  (_, grand_total) = group.lines_for(route[0].table, route[0].to)
-  chain.add(group, grand_total, is_split: true)
+
+  // It starts by splitting the grand total. Only the first table has the column that it enters by.
+  chain.add(group, group.find_sums(across: route[0].from, within: none)[0], is_split: true)
   for step in route {
-    for sum in group.lines_for(step.table, step.from).0 { chain.add(group, sum, is_split: true) }
-    for sum in group.lines_for(step.table, step.to).0 { chain.add(group, sum, is_split: false) }
+    for sum in group.find_sums(across: step.to, within: step.from) {
+      chain.add(group, sum, is_split: true)
+    }
+
+    for sum in group.find_sums(across: step.from, within: step.to) {
+      chain.add(group, sum, is_split: false)
+    }
   }
 
   chain

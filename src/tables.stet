@@ -50,8 +50,14 @@ pub type Table {
   claim @row_labels.last() == total_label and @column_labels.last() == total_label
   claim @grid.size == @row_labels.size and every line in @grid { line.size == @column_labels.size }
 
-// The cells in `parts` add up to the cell `total`.
-pub data Sum { parts: List<Size>, total: Size }
+// A row or a column of a table, where the cells in `parts` add up to the cell `total`. In a table
+// of products by partners, each product's row is `across` the partners and `within` a product.
+pub data Sum {
+  parts: List<Size>,
+  total: Size,
+  across: Size,   // the plan's column in which each part has its own label
+  within: Size?,  // the one in which they all have the same label, or none if they're totals
+}
 
 spec fn Table.is_laid_out(self, cells: [Cell], column_count: Int) -> Bool {
   every row, line in @grid {
@@ -232,18 +238,14 @@ fn cell_name(coverage: Coverage, plan: Plan) -> Text {
   if parts.is_empty() { "the grand total" } else { parts.join(", ") }
 }
 
-// Returns where `sums` has a table's line for each label of one of its two columns, and where it
-// has the line of totals that runs beside those.
-pub fn Group.lines_for(self, table: Size, column: Size) -> (List<Size>, Size) {
-  shown = @tables[table]
-  start = @tables[..table].sum(each => each.row_labels.size + each.column_labels.size)
-  (first, count) = if column == shown.axes.rows {
-    (start, shown.row_labels.size - 1)
-  } else {
-    (start + shown.row_labels.size, shown.column_labels.size - 1)
+// Returns the positions in `sums` of the rows or columns that run this way.
+pub fn Group.find_sums(self, across: Size, within: Size?) -> List<Size> {
+  var found = List<Size>()
+  for at, sum in @sums {
+    if sum.across == across and sum.within == within { found.push(at) }
   }
 
-  (List.filled_by(count, line => first + line), first + count)
+  found
 }
 
 fn Table.sums(self) -> List<Sum> {
@@ -251,9 +253,14 @@ fn Table.sums(self) -> List<Sum> {
     (every sum in result { sum.holds(figures) }) == @adds_up(figures)
   }
 
-  rows = @grid.map(line => Sum.along(line))
-  columns =
-    List.filled_by(@column_labels.size, column => Sum.along(@grid.map(line => line[column])))
+  rows = List.filled_by(@row_labels.size, row => {
+    Sum.along(@grid[row], @row_labels[row], @axes.rows, across: @axes.columns)
+  })
+
+  columns = List.filled_by(@column_labels.size, column => {
+    line = @grid.map(cells => cells[column])
+    Sum.along(line, @column_labels[column], @axes.columns, across: @axes.rows)
+  })
 
   prove every figures: [Int] {
     every column in 0..@column_labels.size {
@@ -264,6 +271,8 @@ fn Table.sums(self) -> List<Sum> {
   rows + columns
 }
 
-fn Sum.along(line: [Size]) -> Sum {
-  Sum { parts: line[..line.size - 1], total: line[line.size - 1] }
+// The line's cells all have `label` in the plan's column `axis`.
+fn Sum.along(line: [Size], label: Str, axis: Size, across: Size) -> Sum {
+  within: Size? = if label == total_label { none } else { axis }
+  Sum { parts: line[..line.size - 1], total: line[line.size - 1], across, within }
 }

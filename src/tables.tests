@@ -45,6 +45,19 @@ test "a total is one cell, whether a table shows it in a row or a column" {
   expect group.cells.size == 9 + 9 - 3
 }
 
+test "a row or a column is found by the way that it runs" {
+  group = groups_for(["product,partner", "port,product"])[1]
+  (product, partner, port) = (1, 2, 3)
+  (across, within, totals): (Size, Size?, Str) = each(
+    (partner, product, "product=rice; product=tea"),
+    (product, port, "port=Dock; port=Quay"),
+    (port, none, "the grand total"),
+  )
+
+  found = group.find_sums(across, within).map(at => group.cells[group.sums[at].total].name)
+  expect found.join("; ") == totals
+}
+
 // The labels of generated trades begin with the name of their column.
 fn is_in(trade: SmallTrade, label: Str) -> Bool {
   label == "Total" or trade.label(label[..1]) == label
