@@ -1,8 +1,27 @@
 // Which cells are hidden from a reader who has only the tables.
 import server/scenarios { CommandResult, read_file, run_command, write_file }
-import /src/main { release_all, release_years, report_for_2025, saved_tables, with_tool }
+import /src/main {
+  in_pairs, release_all, release_products, release_years, report_for_2025, saved_tables, with_tool,
+}
 
 with scenarios
+
+test "README.md's example hides one sensitive cell and the rest of its rectangle" {
+  with_tool(() => {
+    write_file(
+      "trades.csv",
+      "company,product,partner,value\nAcme,tin,North,900\nBolt,tin,North,100\n"
+        + in_pairs(["tin,South,300", "tea,North,250", "tea,South,200", "wool,North,400"]),
+    )
+    expect run_command("{release_products} --out out") == CommandResult {
+      stdout: "released product+partner.csv: 12 cells, 1 sensitive, 3 more hidden\n",
+    }
+
+    expect read_file("out/product+partner.csv")
+      == "product / partner,North,South,Total\n"
+        + "tea,x,x,900\ntin,x,x,1600\nwool,800,0,800\nTotal,2300,1000,3300\n"
+  })
+}
 
 test "a total that's hidden in one table is hidden and protected in the other" {
   with_tool(() => {
